@@ -1,0 +1,17 @@
+# Notes
+
+## Open questions about the spec
+- **Does "no source on both sides" reach across classes?** Taken as yes. If one recording holds a wren and a robin, it can't give a wren example and a robin question in one trial. So classes that are each usable may still be unable to share a trial.
+- **Are the numbers of examples and questions for each class, or for the trial?** Taken as for each class, as in "5-way 1-shot".
+- **What are the sides of a pair or a triplet?** A pair is one example and one question. A triplet's anchor is its question, and its positive and negative are its examples, so those two may share a source.
+- **May a class with one source be a triplet's negative, or half of an unlike pair?** Taken as no. The spec excludes a class that can't fill both sides, and makes no exception.
+- **What should a list of easily confused classes do?** Taken as: put them in the same trial. The caller sets the share of such trials, which is half by default. That uses the listed classes more than the others.
+
+## Rules that must always hold
+1. I get as many trials as I asked for, each with exactly the classes, examples and questions that I asked for, or else an error that says why not.
+2. No source is on both sides of a trial, even through two different classes.
+3. No item is in a trial twice, and each one appears under its own label.
+4. A class is only left out if it really can't be used, and I'm told why.
+5. A rare class gets its turn as often as a common one, and no item waits forever.
+6. The record of use matches the trials that I was given.
+7. The same items, request and seed give me the same trials.
