@@ -1,0 +1,141 @@
+// Finds a side for each source, so that several classes can all fill their quotas.
+//
+// When classes share sources this is NP-hard, so it's a backtracking search with a limit. Within
+// that limit it's exact.
+import ./split
+
+pub type Side = example | question
+
+pub fn Side.opposite(self) -> Side {
+  if self is :example { :question } else { :example }
+}
+
+// A number of items for each side.
+pub data Quota { examples: Size, questions: Size }
+
+pub fn Quota.total(self) -> Size { @examples + @questions }
+
+pub fn Quota.on(self, side: Side) -> Size {
+  if side is :example { @examples } else { @questions }
+}
+
+// What's still needed after a side has been given `count` items.
+pub fn Quota.after(self, side: Side, count: Size) -> Quota {
+  match side {
+    :example => Quota { ..self, examples: max(@examples - count, 0) }
+    :question => Quota { ..self, questions: max(@questions - count, 0) }
+  }
+}
+
+// The side that can use more of `count` items, or `leaning` if there's nothing in it.
+pub fn Quota.better_side(self, count: Size, leaning: Side) -> Side {
+  other = leaning.opposite()
+  if min(count, @on(other)) > min(count, @on(leaning)) { other } else { leaning }
+}
+
+// What one source can give to one class.
+pub data Supply { source: Size, size: Size, leaning: Side }
+
+// What one class needs. Its supplies have different sources, and earlier ones are tried first.
+pub data Demand { quota: Quota, supplies: List<Supply> }
+
+// The side of each source that has one.
+pub type Sides = Map<Size, Side>
+
+pub type Verdict = divided(Sides) | impossible | undecided
+
+// The number of dead ends that a search may still meet.
+pub data Budget { dead_ends: Size }
+
+// Looks for sides that meet every demand. Sources that aren't needed are left without one.
+pub fn divide(demands: [Demand], edit budget: Budget) -> Verdict {
+  var search = Search { sides: Map(), choices: [] }
+  var demands_by_source = Map<Size, List<Size>>()
+  for at, demand in demands {
+    for supply in demand.supplies { demands_by_source.get_or_insert(supply.source, []).push(at) }
+  }
+
+  var outlooks = demands.map(demand => demand.outlook(search.sides))
+  loop {
+    changed = if outlooks.find_where(outlook => outlook is :stuck) is some(stuck) {
+      if budget.dead_ends == 0 { return :undecided }
+      budget.dead_ends -= 1
+      search.back_up(demands[stuck]) else return :impossible
+    } else {
+      (source, side) = tightest(outlooks) else return :divided(search.sides)
+      search.choose(source, side)
+      List.filled(1, source)
+    }
+
+    for at in Set.of(changed.flat_map(source => demands_by_source[source])) {
+      outlooks[at] = demands[at].outlook(search.sides)
+    }
+  }
+}
+
+// How a demand stands, given the sides so far.
+type Outlook = met | stuck | open(Opening)
+
+// The choice that a demand would make next, and the number of sources that it has to choose from.
+data Opening { source: Size, side: Side, free_sources: Size }
+
+fn Demand.outlook(self, sides: Sides) -> Outlook {
+  var lack = @quota, free = List<Supply>()
+  for supply in @supplies {
+    if sides.get(supply.source) is some(side) {
+      lack = lack.after(side, supply.size)
+    } else {
+      free.push(supply)
+    }
+
+    if lack.total() == 0 { return :met }
+  }
+
+  if not split.can_fill(free.map(supply => supply.size), lack.examples, lack.questions) {
+    return :stuck
+  }
+
+  side = lack.better_side(free[0].size, free[0].leaning)
+  :open(Opening { source: free[0].source, side, free_sources: free.size })
+}
+
+// The demand with the fewest sources left chooses first, so that a dead end shows up early. Returns
+// none if every demand is met.
+fn tightest(outlooks: [Outlook]) -> (Size, Side)? {
+  openings = outlooks.filter_map(outlook => if outlook is :open(opening) { opening } else { none })
+  opening = try openings.min_by(candidate => candidate.free_sources)
+  (opening.source, opening.side)
+}
+
+type Search { sides: Sides, choices: List<Choice> }
+
+// Once a source's first side has failed, `culprits` has the earlier sources that were to blame.
+data Choice { source: Size, side: Side, culprits: Set<Size>? }
+
+fn Search.choose(edit self, source: Size, side: Side, take culprits: Set<Size>? = none) {
+  @sides[source] = side
+  @choices.push(Choice { source, side, culprits })
+}
+
+// Goes back to the latest choice that's to blame for a stuck demand and has a side left to try, and
+// takes that side. Skipping the blameless ones keeps unrelated classes from multiplying the work.
+// Returns the sources that changed, or none if there's nothing left to try.
+fn Search.back_up(edit self, stuck: Demand) -> List<Size>? {
+  var culprits =
+    Set.of(stuck.supplies.map(supply => supply.source).filter(source => @sides.has(source)))
+  var changed = List<Size>()
+  while @choices.pop() is some(choice) {
+    _ = @sides.swap_remove(choice.source)
+    changed.push(choice.source)
+    if not culprits.swap_remove(choice.source) { continue }
+
+    if choice.culprits is some(earlier) {
+      culprits.add_all(earlier)
+    } else {
+      @choose(choice.source, choice.side.opposite(), culprits)
+      return changed
+    }
+  }
+
+  none
+}
