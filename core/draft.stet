@@ -1,0 +1,108 @@
+// Builds one trial a class at a time, and decides how many items each source gives to which side.
+import ./rotation { Member }
+import ./sides { Budget, Demand, Quota, Side, Sides }
+
+// A class that asks to join a trial. For each of its demand's supplies, `piles` says when those
+// items are due. The pile that's due soonest comes first.
+pub data Request { class: Size, demand: Demand, piles: List<Member> }
+  where piles.size == demand.supplies.size
+
+// Some items of one pile, for one side.
+pub data Share { pile: Size, side: Side, count: Size }
+
+pub type Draft {
+  pub readonly requests: List<Request>,
+  pub readonly shares: List<List<Share>>,  // For each request.
+  sides: Sides,
+}
+
+pub fn Draft.new() -> Draft { Draft { requests: [], shares: [], sides: Map() } }
+
+// A class `clashes` if it certainly can't be in a trial with the others.
+pub type Admission = added | clashes | undecided
+
+pub fn Draft.add(edit self, take request: Request, edit budget: Budget) -> Admission {
+  // Usually the class fits around the sides that the others have chosen.
+  if request.fill(edit @sides) is some(shares) {
+    @requests.push(request)
+    @shares.push(shares)
+    return :added
+  }
+
+  demands = [request.demand] + @requests.map(earlier => earlier.demand)
+  match sides.divide(demands, edit budget) {
+    :impossible => return :clashes
+    :undecided => return :undecided
+    :divided(division) => @sides = division
+  }
+
+  @requests.push(request)
+  @shares =
+    @requests.map(each => each.fill(edit @sides) else panic("the division meets every demand"))
+  :added
+}
+
+// The class's sources keep their sides. That's harmless, since `add` starts over if they're in the
+// way.
+pub fn Draft.remove_last(edit self) {
+  _ = @requests.pop()
+  _ = @shares.pop()
+}
+
+// Fills the quota with the items that are due soonest, and gives a side to each source that it
+// uses. It never moves a source that has a side, so it may fall short. Then it changes nothing.
+fn Request.fill(self, edit sides: Sides) -> List<Share>? {
+  var local = @demand.supplies.map(supply => sides.get(supply.source).map(side => side))
+  @place_most_due(edit local)
+
+  var shares = List<Share>(), used = List<(Size, Side)>()
+  for side in Side.all {
+    counts = try @soonest(@demand.quota.on(side), at => local[at] != side.opposite())
+    for at, count in counts {
+      local[at] = side
+      shares.push(Share { pile: @piles[at].id, side, count })
+      used.push((@demand.supplies[at].source, side))
+    }
+  }
+
+  for (source, side) in used { sides[source] = side }
+  shares
+}
+
+// Looks at the items that would be taken if sides didn't matter, and places their sources so that
+// as many of them as possible can be.
+fn Request.place_most_due(self, edit local: List<Side?>) {
+  wanted = @soonest(@demand.quota.total(), _ => true) else return
+  var lack = @demand.quota
+  for at, count in wanted {
+    if local[at] is some(side) { lack = lack.after(side, count) }
+  }
+
+  for at, count in wanted {
+    if local[at] is not none { continue }
+    side = lack.better_side(count, @demand.supplies[at].leaning)
+    local[at] = side
+    lack = lack.after(side, count)
+  }
+}
+
+// Finds the `count` items that are due soonest in the allowed piles. Returns how many are in the
+// pile at each position, in order, or none if there are too few.
+fn Request.soonest(self, count: Size, is_allowed: fn(Size) -> Bool) -> Map<Size, Size>? {
+  var next = Heap<(Int, Size)>()
+  for at, pile in @piles {
+    // The piles are in order, so a later one can't have any of the soonest items.
+    if next.size == count { break }
+    if is_allowed(at) { next.push((pile.due(), at), (a, b) => a < b) }
+  }
+
+  var counts = Map<Size, Size>()
+  for _ in 0..count {
+    (_, at) = try next.pop((a, b) => a < b)
+    edit taken = counts.get_or_insert(at, 0)
+    taken += 1
+    if taken < @piles[at].size { next.push((@piles[at].due(taken), at), (a, b) => a < b) }
+  }
+
+  counts
+}

@@ -1,0 +1,54 @@
+import ./sides { Supply }
+
+// Each pile is a source, a size and the rounds that it has had, and its id is its source.
+fn request(examples: Size, questions: Size, piles: [(Size, Size, Size)]) -> Request {
+  supplies = piles.map(((source, size, _)) => Supply { source, size, leaning: :example })
+  Request {
+    class: 0,
+    demand: Demand { quota: Quota { examples, questions }, supplies },
+    piles: piles.map(((id, size, rounds)) => Member { id, size, turns: rounds * size, jitter: 0 }),
+  }
+}
+
+fn Draft.try_add(edit self, take request: Request) -> Admission {
+  var budget = Budget { dead_ends: 100 }
+  @add(request, edit budget)
+}
+
+fn Draft.piles_on(self, side: Side) -> List<List<Size>> {
+  @shares.map(shares => shares.filter(share => share.side == side).map(share => share.pile))
+}
+
+test "the least used source goes to the side that can take more of it" {
+  var draft = Draft.new()
+  expect draft.try_add(request(1, 5, [(0, 10, 0), (1, 10, 1)])) == :added
+  expect draft.shares[0]
+    == [Share { pile: 1, side: :example, count: 1 }, Share { pile: 0, side: :question, count: 5 }]
+}
+
+test "a class follows the side that another gave to their shared source" {
+  var draft = Draft.new()
+  _ = draft.try_add(request(1, 1, [(0, 1, 0), (1, 1, 0)]))
+  expect draft.try_add(request(1, 1, [(1, 1, 0), (2, 1, 0)])) == :added
+  expect draft.piles_on(:example) == [[0], [2]] and draft.piles_on(:question) == [[1], [1]]
+}
+
+test "earlier classes change sides to make room" {
+  var draft = Draft.new()
+  _ = draft.try_add(request(1, 1, [(0, 1, 0), (1, 1, 0)]))
+  _ = draft.try_add(request(1, 1, [(2, 1, 0), (3, 1, 0)]))
+  expect draft.try_add(request(1, 1, [(0, 1, 0), (2, 1, 0)])) == :added
+  expect draft.piles_on(:example) == [[0], [3], [0]]
+    and draft.piles_on(:question) == [[1], [2], [2]]
+}
+
+test "a class that clashes changes nothing, and fits once its rival is removed" {
+  var draft = Draft.new()
+  _ = draft.try_add(request(1, 1, [(0, 1, 0), (1, 1, 0)]))
+  _ = draft.try_add(request(1, 1, [(1, 1, 0), (2, 1, 0)]))
+  before = copy draft
+  third = request(1, 1, [(0, 1, 0), (2, 1, 0)])
+  expect draft.try_add(third) == :clashes and draft == before
+  draft.remove_last()
+  expect draft.try_add(third) == :added
+}
