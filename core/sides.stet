@@ -87,16 +87,21 @@ fn Demand.outlook(self, sides: Sides) -> Outlook {
     } else {
       free.push(supply)
     }
-
-    if lack.total() == 0 { return :met }
   }
 
-  if not split.can_fill(free.map(supply => supply.size), lack.examples, lack.questions) {
-    return :stuck
+  if lack.total() == 0 { return :met }
+
+  next = free.first() else return :stuck
+  rest = free[1..].map(supply => supply.size)
+  better = lack.better_side(next.size, next.leaning)
+  for side in [better, better.opposite()] {
+    left = lack.after(side, next.size)
+    if split.can_fill(rest, left.examples, left.questions) {
+      return :open(Opening { source: next.source, side, free_sources: free.size })
+    }
   }
 
-  side = lack.better_side(free[0].size, free[0].leaning)
-  :open(Opening { source: free[0].source, side, free_sources: free.size })
+  :stuck
 }
 
 // The demand with the fewest sources left chooses first, so that a dead end shows up early. Returns

@@ -27,6 +27,15 @@ test "a search that runs out doesn't call the demands impossible" {
   expect verdict([opposed(0, 1), opposed(1, 2), opposed(2, 0)], 1) is :undecided
 }
 
+test "a class by itself meets no dead ends" {
+  supplies = List.filled_by(5, source => {
+    Supply { source, size: if source < 2 { 3 } else { 2 }, leaning: :example }
+  })
+
+  expect verdict([Demand { quota: Quota { examples: 6, questions: 6 }, supplies }], 0)
+    is :divided(_)
+}
+
 test "unrelated classes don't multiply the dead ends" {
   unrelated = List.filled_by(50, n => opposed(10 + 2 * n, 11 + 2 * n))
   expect verdict(unrelated + [opposed(0, 1), opposed(1, 2), opposed(2, 0)], 9) is :impossible
