@@ -1,0 +1,111 @@
+// What a trial is, and the check that each one passes before a caller gets it. The check reads only
+// the caller's own items, so it doesn't depend on how the trial was found.
+import ./catalog { Item }
+
+pub type Positive = Int where it >= 1
+
+// The numbers of examples and questions are for each class.
+pub data Shape { classes: Positive, examples: Positive, questions: Positive }
+
+// One class of an episode. Items are given by their positions in the caller's list.
+pub data Part { label: Text, examples: List<Size>, questions: List<Size> }
+
+pub data Episode { classes: List<Part> }
+
+pub spec fn Episode.is_sound(self, items: [Item], shape: Shape) -> Bool {
+  @classes.size == shape.classes
+    and (every part in @classes { part.is_sound(items, shape) })
+    and (every i in 0..@classes.size {
+      every j in 0..i { @classes[i].label != @classes[j].label }
+    })
+    and @keeps_sources_apart(items)
+}
+
+pub spec fn Part.is_sound(self, items: [Item], shape: Shape) -> Bool {
+  @examples.size == shape.examples
+    and @questions.size == shape.questions
+    and are_different_items_of(@label, @examples, items)
+    and are_different_items_of(@label, @questions, items)
+}
+
+pub spec fn are_different_items_of(label: Str, positions: [Int], items: [Item]) -> Bool {
+  (every at in positions { 0 <= at < items.size and items[at].label == label })
+    and every i in 0..positions.size {
+      every j in 0..i { positions[i] != positions[j] }
+    }
+}
+
+// No example shares a source with any question, whether of its own class or another.
+pub spec fn Episode.keeps_sources_apart(self, items: [Item]) -> Bool {
+  every shown in @classes {
+    every asked in @classes {
+      every example in shown.examples {
+        every question in asked.questions {
+          example < items.size
+            and question < items.size
+            and items[example].source != items[question].source
+        }
+      }
+    }
+  }
+}
+
+pub fn Episode.passes_check(self, items: [Item], shape: Shape) -> Bool {
+  claim if result { @is_sound(items, shape) }
+
+  @classes.size == shape.classes
+    and @classes.all(part => part.passes_check(items, shape))
+    and has_different_labels(@classes)
+    and has_sources_apart(@classes, items)
+}
+
+fn Part.passes_check(self, items: [Item], shape: Shape) -> Bool {
+  claim if result { @is_sound(items, shape) }
+
+  @examples.size == shape.examples
+    and @questions.size == shape.questions
+    and side_passes_check(@label, @examples, items)
+    and side_passes_check(@label, @questions, items)
+}
+
+fn side_passes_check(label: Str, positions: [Size], items: [Item]) -> Bool {
+  claim if result { are_different_items_of(label, positions, items) }
+
+  var seen = Set<Size>()
+  for at in positions {
+    if at >= items.size or items[at].label != label or not seen.add(at) { return false }
+  }
+
+  true
+}
+
+fn has_different_labels(parts: [Part]) -> Bool {
+  claim if result {
+    every i in 0..parts.size {
+      every j in 0..i { parts[i].label != parts[j].label }
+    }
+  }
+
+  var seen = Set<Str>()
+  for part in parts {
+    if not seen.add(part.label) { return false }
+  }
+
+  true
+}
+
+fn has_sources_apart(parts: [Part], items: [Item]) -> Bool {
+  claim if result { Episode { classes: parts }.keeps_sources_apart(items) }
+
+  var shown = Set<Str>()
+  for index, part in parts {
+    invariant every done in parts[..index] {
+      every at in done.examples { at < items.size and shown.has(items[at].source) }
+    }
+
+    if part.examples.any(at => at >= items.size) { return false }
+    for at in part.examples { _ = shown.add(items[at].source) }
+  }
+
+  parts.all(part => part.questions.all(at => at < items.size and not shown.has(items[at].source)))
+}

@@ -1,0 +1,44 @@
+fn item(label: Str, source: Str) -> Item { Item { id: "", label, source } }
+
+const items: List<Item> = [
+  item("wren", "a"),
+  item("wren", "a"),
+  item("wren", "b"),
+  item("wren", "c"),
+  item("owl", "c"),
+  item("owl", "d"),
+  item("owl", "e"),
+  item("owl", "a"),
+]
+
+const shape = Shape { classes: 2, examples: 2, questions: 1 }
+const wren = Part { label: "wren", examples: [0, 1], questions: [2] }
+
+fn owl(take examples: List<Size>, take questions: List<Size>) -> Part {
+  Part { label: "owl", examples, questions }
+}
+
+fn passes(take classes: List<Part>) -> Bool { Episode { classes }.passes_check(items, shape) }
+
+test "classes may share a source on the same side" { expect passes([wren, owl([4, 7], [6])]) }
+
+test "a source on both sides is caught, within a class or across two" {
+  expect not passes([Part { ..wren, examples: [0, 2], questions: [1] }, owl([4, 5], [6])])
+  expect not passes([wren, owl([4, 5], [7])])
+}
+
+test "wrong numbers are caught" {
+  expect not passes([wren])
+  expect not passes([wren, owl([4], [6])])
+  expect not passes([wren, owl([4, 7], [5, 6])])
+}
+
+test "a repeated class or item is caught" {
+  expect not passes([wren, wren])
+  expect not passes([wren, owl([4, 4], [6])])
+}
+
+test "an item that's mislabeled or doesn't exist is caught" {
+  expect not passes([wren, owl([3, 4], [6])])
+  expect not passes([wren, owl([4, 5], [8])])
+}
