@@ -1,0 +1,67 @@
+// Remembers which of one class's items are due, and deals them.
+import random { Rng }
+import ./catalog { Class }
+import ./draft { Request, Share }
+import ./rotation { Deck, Member, Rotation }
+import ./sides { Demand, Quota, Side, Supply }
+import ./trial { Part }
+
+// The rotation has a member for each pile.
+pub type Stock { class: Size, label: Text, piles: List<StockPile>, rotation: Rotation }
+
+// `dealt` counts the items that have gone to each side.
+data StockPile { source: Size, deck: Deck, dealt: Quota }
+
+pub fn Stock.new(id: Size, class: Class, edit rng: Rng) -> Stock {
+  piles = class.piles.map(pile => {
+    StockPile {
+      source: pile.source,
+      deck: Deck.new(pile.items),
+      dealt: Quota { examples: 0, questions: 0 },
+    }
+  })
+
+  Stock { class: id, label: class.label, piles, rotation: Rotation.new(class.sizes(), edit rng) }
+}
+
+// Offers the piles that are due soonest, for a trial with `trial_size` items in all.
+//
+// That many piles are always enough. The other classes can't use more sources than they have items,
+// which leaves this class a source of its own for each item that it needs.
+pub fn Stock.request(self, quota: Quota, trial_size: Size) -> Request {
+  members = @rotation.first(trial_size)
+  supplies = members.map(member => {
+    Supply { source: @piles[member.id].source, size: member.size, leaning: @leaning(member, quota) }
+  })
+
+  Request { class: @class, demand: Demand { quota, supplies }, piles: members }
+}
+
+// The side on which a pile has had less than its share. The jitter is random, and settles a tie.
+fn Stock.leaning(self, member: Member, quota: Quota) -> Side {
+  dealt = @piles[member.id].dealt
+  surplus = dealt.examples * quota.questions - dealt.questions * quota.examples
+  if surplus < 0 or (surplus == 0 and member.jitter % 2 == 0) { :example } else { :question }
+}
+
+pub fn Stock.deal(edit self, shares: [Share], edit rng: Rng) -> Part {
+  var part = Part { label: @label, examples: [], questions: [] }
+  for share in shares {
+    edit pile = @piles[share.pile]
+    hand = pile.deck.deal(share.count, edit rng)
+    match share.side {
+      :example => {
+        part.examples.extend(hand)
+        pile.dealt.examples += share.count
+      }
+      :question => {
+        part.questions.extend(hand)
+        pile.dealt.questions += share.count
+      }
+    }
+
+    @rotation.advance(share.pile, share.count, edit rng)
+  }
+
+  part
+}
