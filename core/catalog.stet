@@ -1,6 +1,8 @@
 // Groups the caller's items by class and source, and says which classes can't be used.
 import ./split
 
+pub type Positive = Int where it >= 1
+
 pub data Item {
   id: Text,      // No two items may have the same one.
   label: Text,   // The item's class.
@@ -48,16 +50,19 @@ pub table Reason      | explanation: Str {
   too_few_items       | "it has too few items to fill both sides"
   one_source          | "all its items have one source, which can't be on both sides"
   sources_dont_divide | "no division of its sources gives both sides enough items"
+  fits_no_trial       | "any trial with it would have a source on both sides, through another class"
 }
 
 // Says why a class can't be used, or returns none if it can.
-pub fn reason_to_exclude(sizes: [Size], examples: Size, questions: Size) -> Reason? {
+pub fn reason_to_exclude(sizes: [Size], examples: Positive, questions: Positive) -> Reason? {
   claim (result is none) == split.can_be_divided(sizes, examples, questions)
   claim if result == :too_few_items { sizes.sum() < examples + questions }
   claim if result == :one_source { sizes.size == 1 }
 
+  proof split.needs_enough(sizes, examples, questions)
+  total = sizes.sum(size => Int(size))
+  if examples > total or questions > total - examples { return :too_few_items }
   if split.can_fill(sizes, examples, questions) { return none }
-  if sizes.sum(size => Int(size)) < examples + questions { return :too_few_items }
   if sizes.size == 1 { :one_source } else { :sources_dont_divide }
 }
 
@@ -77,4 +82,8 @@ pub fn Class.exclusion(self, reason: Reason) -> Exclusion {
     items: @piles.sum(pile => pile.items.size),
     sources: @piles.size,
   }
+}
+
+pub fn Class.exclusion_for(self, examples: Positive, questions: Positive) -> Exclusion? {
+  @exclusion(try reason_to_exclude(@sizes(), examples, questions))
 }

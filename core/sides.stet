@@ -45,7 +45,7 @@ pub type Sides = Map<Size, Side>
 pub type Verdict = divided(Sides) | impossible | undecided
 
 // The number of dead ends that a search may still meet.
-pub data Budget { dead_ends: Size }
+pub data Budget { dead_ends: Int } where dead_ends >= 0
 
 // Looks for sides that meet every demand. Sources that aren't needed are left without one.
 pub fn divide(demands: [Demand], edit budget: Budget) -> Verdict {

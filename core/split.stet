@@ -79,7 +79,7 @@ proof fn most_left_decides(sizes: [Int], examples: Int, questions: Int) {
   }
 }
 
-proof fn needs_enough(sizes: [Int], examples: Int, questions: Int) {
+pub proof fn needs_enough(sizes: [Int], examples: Int, questions: Int) {
   claim if can_be_divided(sizes, examples, questions) { sizes.sum() >= examples + questions }
 
   if sizes.last() is some(size) {

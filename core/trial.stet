@@ -1,8 +1,6 @@
 // What a trial is, and the check that each one passes before a caller gets it. The check reads only
 // the caller's own items, so it doesn't depend on how the trial was found.
-import ./catalog { Item }
-
-pub type Positive = Int where it >= 1
+import ./catalog { Item, Positive }
 
 // The numbers of examples and questions are for each class.
 pub data Shape { classes: Positive, examples: Positive, questions: Positive }

@@ -1,0 +1,155 @@
+// Chooses the classes for each trial, starting with those that have been used least.
+import random { Rng }
+import ./catalog { Catalog, Exclusion, Positive }
+import ./draft { Draft }
+import ./rotation { Rotation }
+import ./sides { Budget, Quota }
+import ./stock { Stock }
+import ./trial { Episode, Shape }
+
+pub data Options {
+  seed: Int = 0,
+
+  // How many dead ends the search for one trial may meet. Only classes that share sources, and have
+  // few items to spare, lead to any.
+  search_limit: Positive = 100_000,
+}
+
+// Fewer classes can fill both sides than a trial needs.
+pub data TooFewClasses { needed: Int, usable: Size, excluded: List<Exclusion> }
+
+// There are enough usable classes, but every choice of them would put a source on both sides.
+pub data SourcesClash { needed: Int }
+
+// The search found no trial that has this class, though there may be one.
+pub data SearchLimitReached { label: Text, search_limit: Int }
+
+TooFewClasses is Shown {
+  fn text(self) -> Text {
+    needs = "a trial needs {@needed.with_noun("class", "classes")}"
+    "{needs}, but {@usable} can be used, with {@excluded.size} excluded"
+  }
+}
+
+SourcesClash is Shown {
+  fn text(self) -> Text {
+    "no {@needed} classes can share a trial and keep its sources apart"
+  }
+}
+
+SearchLimitReached is Shown {
+  fn text(self) -> Text {
+    "no trial with \"{@label}\" was found within a search_limit of {@search_limit}"
+  }
+}
+
+pub type Sampler {
+  pub readonly catalog: Catalog,
+  pub readonly excluded: List<Exclusion>,
+  stocks: List<Stock>,
+  classes: Rotation,
+  search_limit: Positive,
+  rng: Rng,
+}
+
+// Excludes the classes that can't give this many examples and questions.
+pub fn Sampler.new(
+  take catalog: Catalog,
+  examples: Positive,
+  questions: Positive,
+  options: Options,
+) -> Sampler {
+  var rng = random.new(options.seed), excluded = List<Exclusion>(), stocks = List<Stock>()
+  var classes = Rotation.new(List.filled(catalog.classes.size, Size(1)), edit rng)
+  for id, class in catalog.classes {
+    stocks.push(Stock.new(id, class, edit rng))
+    if class.exclusion_for(examples, questions) is some(exclusion) {
+      excluded.push(exclusion)
+      classes.retire(id)
+    }
+  }
+
+  Sampler { catalog, excluded, stocks, classes, search_limit: options.search_limit, rng }
+}
+
+// The shape's examples and questions have to be those that the sampler was made for.
+pub fn Sampler.episode(edit self, shape: Shape) -> Episode {
+  @need_classes(shape.classes)
+  quota = Quota { examples: shape.examples, questions: shape.questions }
+  var budget = Budget { dead_ends: @search_limit }
+  while @classes.size() >= shape.classes {
+    if @search(shape.classes, quota, edit budget) is some(draft) {
+      // Otherwise a class's place would show how much it had been used.
+      var episode = @deal(draft)
+      @rng.shuffle(edit episode.classes)
+      return episode
+    }
+
+    first = @candidates(1)[0]
+    @excluded.push(@catalog.classes[first].exclusion(:fits_no_trial))
+    @classes.retire(first)
+  }
+
+  fail SourcesClash { needed: shape.classes }
+}
+
+fn Sampler.need_classes(self, needed: Int) {
+  usable = @classes.size()
+  if usable < needed { fail TooFewClasses { needed, usable, excluded: @excluded } }
+}
+
+// The first `count` usable classes, in the order in which they should be tried.
+fn Sampler.candidates(self, count: Size) -> List<Size> {
+  @classes.first(count).map(member => member.id)
+}
+
+// Finds the earliest choice of `needed` candidates that includes the first one and can share a
+// trial. Returns none if there certainly isn't one.
+fn Sampler.search(self, needed: Size, quota: Quota, edit budget: Budget) -> Draft? {
+  var draft = Draft.new(), candidates = @candidates(needed)
+  var chosen = List<Size>(), next = 0, is_certain = true
+  while chosen.size < needed {
+    if @classes.size() - next < needed - chosen.size {
+      if chosen.size == 1 { break }
+      next = (chosen.pop() else panic("the first class always fits")) + 1
+      draft.remove_last()
+      continue
+    }
+
+    if next == candidates.size { candidates = @candidates(2 * next) }
+    request = @stocks[candidates[next]].request(quota, needed * quota.total())
+
+    // One hard choice of classes mustn't use up what would have found an easy one.
+    allowance = min(budget.dead_ends, @search_limit.ceil_div(100))
+    var attempt = Budget { dead_ends: allowance }
+    admission = draft.add(request, edit attempt)
+    budget.dead_ends -= allowance - attempt.dead_ends
+    match admission {
+      :added => chosen.push(next)
+      :clashes => {}
+      :undecided => {
+        is_certain = false
+        if budget.dead_ends == 0 { break }
+      }
+    }
+
+    next += 1
+  }
+
+  if chosen.size == needed { return draft }
+  if is_certain { return none }
+  fail SearchLimitReached {
+    label: @catalog.classes[candidates[0]].label,
+    search_limit: @search_limit,
+  }
+}
+
+fn Sampler.deal(edit self, draft: Draft) -> Episode {
+  var episode = Episode { classes: [] }
+  for at, request in draft.requests {
+    episode.classes.push(@stocks[request.class].deal(draft.shares[at], edit @rng))
+    @classes.advance(request.class, 1, edit @rng)
+  }
+
+  episode
+}

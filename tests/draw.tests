@@ -1,0 +1,81 @@
+import ../episodes {
+  DuplicateId, Exclusion, Options, SearchLimitReached, Shape, SourcesClash, TooFewClasses, draw,
+}
+import ./helpers { items_of, labels, trials_with, unrelated_items }
+
+fn one_each(classes: Int) -> Shape { Shape { classes, examples: 1, questions: 1 } }
+
+test "a class that can't fill both sides is excluded with its reason" {
+  items = items_of("wren:aabb few:abc lone:aaaa lopsided:aaab robin:cdef")
+  drawn = draw(items, Shape { classes: 2, examples: 2, questions: 2 }, 10)
+  expect drawn.trials.all(episode => labels(episode) == ["robin", "wren"])
+  expect drawn.excluded == [
+    Exclusion { label: "few", reason: :too_few_items, items: 3, sources: 3 },
+    Exclusion { label: "lone", reason: :one_source, items: 4, sources: 1 },
+    Exclusion { label: "lopsided", reason: :sources_dont_divide, items: 4, sources: 2 },
+  ]
+}
+
+test "too few classes is an error that lists the excluded ones" {
+  excluded: List<Exclusion> = [
+    Exclusion { label: "owl", reason: :one_source, items: 2, sources: 1 },
+  ]
+  items = items_of("wren:ab owl:cc")
+  expect draw(items, one_each(2), 1) fails TooFewClasses { needed: 2, usable: 1, excluded }
+  expect draw(items, one_each(2), 0).excluded == excluded
+  expect draw([], one_each(1), 1) fails TooFewClasses { needed: 1, usable: 0, .. }
+}
+
+test "the largest numbers are refused like any others" {
+  most = Int.max_value()
+  items = items_of("wren:ab")
+  expect draw(items, one_each(most), 1) fails TooFewClasses { usable: 1, .. }
+  expect draw(items, Shape { classes: 1, examples: most, questions: most }, 1) fails TooFewClasses {
+    usable: 0,
+    ..,
+  }
+
+  expect draw(items, one_each(1), 1, Options { seed: most, search_limit: most }).trials.size == 1
+}
+
+test "an item that's listed twice is refused" {
+  items = items_of("wren:ab")
+  expect draw(items + items, one_each(1), 1) fails DuplicateId { id: "0" }
+}
+
+test "a rare class is drawn as often as a common one" {
+  trials = draw(unrelated_items([2, 500, 2, 40, 3]), one_each(2), 25).trials
+  for label in 0..5 { expect trials_with("{label}", trials) == 10 }
+}
+
+test "classes that can't share a trial are kept apart, and still take turns" {
+  trials = draw(items_of("x:ab y:bc z:ca other:de"), one_each(3), 30).trials
+  expect trials_with("other", trials) == 30
+  for label in ["x", "y", "z"] { expect trials_with(label, trials) == 20 }
+}
+
+test "it says so when no choice of classes can share a trial" {
+  expect draw(items_of("x:ab y:bc z:ca"), one_each(3), 1) fails SourcesClash { needed: 3 }
+}
+
+test "a class that clashes with all the others is excluded when its turn comes" {
+  drawn =
+    draw(items_of("odd:aabb x:abcc y:abdd"), Shape { classes: 2, examples: 2, questions: 2 }, 4)
+  expect drawn.trials.all(episode => labels(episode) == ["x", "y"])
+  expect drawn.excluded
+    == [Exclusion { label: "odd", reason: :fits_no_trial, items: 4, sources: 2 }]
+}
+
+test "a search that gives up says so, and doesn't claim that there's no trial" {
+  expect draw(items_of("x:ab y:bc z:ca"), one_each(3), 1, Options {
+    search_limit: 1,
+  }) fails SearchLimitReached { search_limit: 1, .. }
+}
+
+test "the seed decides the trials" {
+  items = unrelated_items([9, 9, 9, 9])
+  first = draw(items, one_each(2), 9, Options { seed: 7 })
+  expect draw(items, one_each(2), 9, Options { seed: 7 }) == first
+  expect draw(items, one_each(2), 9, Options { seed: 8 }) != first
+  expect draw(items, one_each(2), 20, Options { seed: 7 }).trials[..9] == first.trials
+}

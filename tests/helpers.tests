@@ -1,0 +1,32 @@
+import ../episodes { Episode, Item }
+
+// Each class is a label, a colon, and a letter for each item's source, as in "wren:aab".
+pub fn items_of(classes: Str) -> List<Item> {
+  var items = List<Item>()
+  for class in classes.words() {
+    (label, sources) = class.cut(':')
+    for source in (sources else "").chars {
+      items.push(Item { id: "{items.size}", label, source: "{source}" })
+    }
+  }
+
+  items
+}
+
+// Classes of these sizes, named by their positions, in which every item has a source of its own.
+pub fn unrelated_items(sizes: [Int]) -> List<Item> {
+  var items = List<Item>()
+  for label, size in sizes {
+    for _ in 0..size {
+      items.push(Item { id: "{items.size}", label: "{label}", source: "{items.size}" })
+    }
+  }
+
+  items
+}
+
+pub fn labels(episode: Episode) -> List<Text> { episode.classes.map(part => part.label).sorted() }
+
+pub fn trials_with(label: Str, trials: [Episode]) -> Int {
+  trials.count(episode => episode.classes.any(part => part.label == label))
+}
