@@ -11,6 +11,7 @@ pub module
 import ./core/catalog { Catalog }
 import ./core/sampler { Sampler }
 import ./core/trial
+import ./core/usage
 
 pub type Positive = catalog.Positive
 
@@ -23,12 +24,18 @@ pub type Part = trial.Part
 pub type Exclusion = catalog.Exclusion
 pub type Reason = catalog.Reason
 
+pub type Usage = usage.Usage
+pub type ClassUsage = usage.ClassUsage
+pub type SourceUsage = usage.SourceUsage
+pub type Uses = usage.Uses
+pub type Spread = usage.Spread
+
 pub type DuplicateId = catalog.DuplicateId
 pub type TooFewClasses = sampler.TooFewClasses
 pub type SourcesClash = sampler.SourcesClash
 pub type SearchLimitReached = sampler.SearchLimitReached
 
-pub data Drawn<Trial> { trials: List<Trial>, excluded: List<Exclusion> }
+pub data Drawn<Trial> { trials: List<Trial>, excluded: List<Exclusion>, usage: Usage }
 
 // Draws `count` episodes. With a count of 0 it only says which classes can't fill both sides.
 pub fn draw(
@@ -50,5 +57,9 @@ pub fn draw(
     trials.push(episode)
   }
 
-  Drawn { trials, excluded: sampler.excluded }
+  Drawn {
+    usage: usage.record(trials, sampler.catalog, sampler.excluded),
+    trials,
+    excluded: sampler.excluded,
+  }
 }

@@ -79,3 +79,28 @@ test "the seed decides the trials" {
   expect draw(items, one_each(2), 9, Options { seed: 8 }) != first
   expect draw(items, one_each(2), 20, Options { seed: 7 }).trials[..9] == first.trials
 }
+
+test "the record shows that a rare class's items are used more" {
+  usage = draw(unrelated_items([2, 8]), one_each(1), 8).usage
+  expect usage.classes.map(class => (class.trials, class.item_spread.most)) == [(4, 4), (4, 1)]
+  expect "{usage}" == """
+    classes: 4 to 4 uses each, 0 unused, evenness 1.000
+    items:   1 to 4 uses each, 0 unused, evenness 0.640
+    sources: 1 to 4 uses each, 0 unused, evenness 0.640
+    """
+}
+
+type ClassSize = Int where 5 <= it <= 30
+type ClassSizes = List<ClassSize> where 3 <= it.size <= 10
+
+test "if no source is shared, classes are within one use of each other, and so are a class's items" (
+  sizes: ClassSizes,
+  count: u8,
+  seed: Int,
+) {
+  items = unrelated_items(sizes.map(size => Int(size)))
+  usage =
+    draw(items, Shape { classes: 3, examples: 2, questions: 3 }, count, Options { seed }).usage
+  expect usage.class_spread.most - usage.class_spread.least <= 1
+  expect usage.classes.all(class => class.item_spread.most - class.item_spread.least <= 1)
+}

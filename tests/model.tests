@@ -1,7 +1,7 @@
 // Compares the package with the spec's own words, on collections small enough to try everything.
 import random { Rng }
 import ../episodes { Episode, Item, Options, Shape, SourcesClash, TooFewClasses, draw }
-import ./helpers { trials_with }
+import ./helpers { expect_usage, trials_with }
 
 const source_count = 7
 
@@ -65,6 +65,15 @@ fn compare_with_model(items: [Item], shape: Shape, options: Options) -> Text {
   drawn = draw(items, shape, 12, options)
   expect drawn.trials.size == 12
   for episode in drawn.trials { expect_rules(episode, items, shape) }
+  parts = drawn.trials.flat_map(episode => episode.classes)
+  expect_usage(
+    drawn.usage,
+    items,
+    parts.flat_map(part => part.examples),
+    parts.flat_map(part => part.questions),
+  )
+  expect drawn.usage.classes.all(class => class.trials == trials_with(class.label, drawn.trials))
+  expect Set.of(drawn.usage.classes.map(class => class.label)) == possible
   for label in Set.of(items.map(item => item.label)) {
     reasons = drawn.excluded.filter(each => each.label == label).map(each => each.reason)
     if possible.has(label) {
