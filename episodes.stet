@@ -9,6 +9,7 @@
 pub module
 
 import ./core/catalog { Catalog }
+import ./core/confusable
 import ./core/sampler { Sampler }
 import ./core/trial
 import ./core/usage
@@ -17,6 +18,7 @@ pub type Positive = catalog.Positive
 
 pub type Item = catalog.Item
 pub type Shape = trial.Shape
+pub type Percent = confusable.Percent
 pub type Options = sampler.Options
 
 pub type Episode = trial.Episode
@@ -31,6 +33,7 @@ pub type Uses = usage.Uses
 pub type Spread = usage.Spread
 
 pub type DuplicateId = catalog.DuplicateId
+pub type UnknownLabel = confusable.UnknownLabel
 pub type TooFewClasses = sampler.TooFewClasses
 pub type SourcesClash = sampler.SourcesClash
 pub type SearchLimitReached = sampler.SearchLimitReached
@@ -43,7 +46,8 @@ pub fn draw(
   shape: Shape,
   count: Size,
   options: Options = Options {},
-) -> Drawn<Episode> fails DuplicateId | TooFewClasses | SourcesClash | SearchLimitReached {
+) -> Drawn<Episode>
+    fails DuplicateId | UnknownLabel | TooFewClasses | SourcesClash | SearchLimitReached {
   claim if succeeds { result.trials.size == count }
   claim if succeeds {
     every episode in result.trials { episode.is_sound(items, shape) }
@@ -58,7 +62,7 @@ pub fn draw(
   }
 
   Drawn {
-    usage: usage.record(trials, sampler.catalog, sampler.excluded),
+    usage: usage.record(trials, sampler.catalog, sampler.excluded, sampler.confusable.lists),
     trials,
     excluded: sampler.excluded,
   }

@@ -1,6 +1,7 @@
 // Chooses the classes for each trial, starting with those that have been used least.
 import random { Rng }
 import ./catalog { Catalog, Exclusion, Positive }
+import ./confusable { Confusable, Percent }
 import ./draft { Draft }
 import ./rotation { Rotation }
 import ./sides { Budget, Quota }
@@ -9,6 +10,10 @@ import ./trial { Episode, Shape }
 
 pub data Options {
   seed: Int = 0,
+
+  // Lists of labels that are easily confused, and the share of trials to build around one of them.
+  confusable: List<List<Text>> = [],
+  confusable_percent: Percent = 50,
 
   // How many dead ends the search for one trial may meet. Only classes that share sources, and have
   // few items to spare, lead to any.
@@ -46,6 +51,7 @@ SearchLimitReached is Shown {
 pub type Sampler {
   pub readonly catalog: Catalog,
   pub readonly excluded: List<Exclusion>,
+  pub readonly confusable: Confusable,
   stocks: List<Stock>,
   classes: Rotation,
   search_limit: Positive,
@@ -69,7 +75,17 @@ pub fn Sampler.new(
     }
   }
 
-  Sampler { catalog, excluded, stocks, classes, search_limit: options.search_limit, rng }
+  confusable =
+    Confusable.new(options.confusable, options.confusable_percent, catalog, classes, edit rng)
+  Sampler {
+    catalog,
+    excluded,
+    confusable,
+    stocks,
+    classes,
+    search_limit: options.search_limit,
+    rng,
+  }
 }
 
 // The shape's examples and questions have to be those that the sampler was made for.
@@ -77,17 +93,19 @@ pub fn Sampler.episode(edit self, shape: Shape) -> Episode {
   @need_classes(shape.classes)
   quota = Quota { examples: shape.examples, questions: shape.questions }
   var budget = Budget { dead_ends: @search_limit }
+  var favorites = @confusable.next(shape.classes, @classes, edit @rng)
   while @classes.size() >= shape.classes {
-    if @search(shape.classes, quota, edit budget) is some(draft) {
+    if @search(favorites, shape.classes, quota, edit budget) is some(draft) {
       // Otherwise a class's place would show how much it had been used.
       var episode = @deal(draft)
       @rng.shuffle(edit episode.classes)
       return episode
     }
 
-    first = @candidates(1)[0]
+    first = @candidates(favorites, 1)[0]
     @excluded.push(@catalog.classes[first].exclusion(:fits_no_trial))
     @classes.retire(first)
+    favorites.retain(id => id != first)
   }
 
   fail SourcesClash { needed: shape.classes }
@@ -98,15 +116,24 @@ fn Sampler.need_classes(self, needed: Int) {
   if usable < needed { fail TooFewClasses { needed, usable, excluded: @excluded } }
 }
 
-// The first `count` usable classes, in the order in which they should be tried.
-fn Sampler.candidates(self, count: Size) -> List<Size> {
-  @classes.first(count).map(member => member.id)
+// The usable classes in the order in which they should be tried, as far as the first `count` at
+// least.
+fn Sampler.candidates(self, favorites: [Size], count: Size) -> List<Size> {
+  var candidates = Set.of(favorites)
+  for member in @classes.first(count) { _ = candidates.add(member.id) }
+  candidates.keys()
 }
 
 // Finds the earliest choice of `needed` candidates that includes the first one and can share a
 // trial. Returns none if there certainly isn't one.
-fn Sampler.search(self, needed: Size, quota: Quota, edit budget: Budget) -> Draft? {
-  var draft = Draft.new(), candidates = @candidates(needed)
+fn Sampler.search(
+  self,
+  favorites: [Size],
+  needed: Size,
+  quota: Quota,
+  edit budget: Budget,
+) -> Draft? {
+  var draft = Draft.new(), candidates = @candidates(favorites, needed)
   var chosen = List<Size>(), next = 0, is_certain = true
   while chosen.size < needed {
     if @classes.size() - next < needed - chosen.size {
@@ -116,7 +143,7 @@ fn Sampler.search(self, needed: Size, quota: Quota, edit budget: Budget) -> Draf
       continue
     }
 
-    if next == candidates.size { candidates = @candidates(2 * next) }
+    if next == candidates.size { candidates = @candidates(favorites, 2 * next) }
     request = @stocks[candidates[next]].request(quota, needed * quota.total())
 
     // One hard choice of classes mustn't use up what would have found an easy one.

@@ -53,9 +53,17 @@ pub data Usage {
   item_spread: Spread,
   class_spread: Spread,  // Of the number of trials that each class was in.
   source_spread: Spread,
+
+  // For each list of confusable classes, the number of trials that had at least two of them.
+  confusable_trials: List<Size>,
 }
 
-pub fn record(episodes: [Episode], catalog: Catalog, excluded: [Exclusion]) -> Usage {
+pub fn record(
+  episodes: [Episode],
+  catalog: Catalog,
+  excluded: [Exclusion],
+  confusable: [List<Size>],
+) -> Usage {
   var items = List.filled(catalog.classes.sum(class => class.sizes().sum()), Uses {})
   var trials = List.filled(catalog.classes.size, Size(0))
   for episode in episodes {
@@ -95,7 +103,29 @@ pub fn record(episodes: [Episode], catalog: Catalog, excluded: [Exclusion]) -> U
   item_spread = Spread.of(item_counts)
   class_spread = Spread.of(classes.map(class => class.trials))
   source_spread = Spread.of(sources.map(source => source.uses.total()))
-  Usage { items, classes, sources, item_spread, class_spread, source_spread }
+  confusable_trials = count_meetings(episodes, catalog, confusable)
+  Usage { items, classes, sources, item_spread, class_spread, source_spread, confusable_trials }
+}
+
+fn count_meetings(episodes: [Episode], catalog: Catalog, lists: [List<Size>]) -> List<Size> {
+  var lists_by_class = List.filled(catalog.classes.size, List<Size>())
+  for at, list in lists {
+    for class in list { lists_by_class[class].push(at) }
+  }
+
+  var meetings = List.filled(lists.size, Size(0))
+  for episode in episodes {
+    var present = Map<Size, Int>()
+    for part in episode.classes {
+      for at in lists_by_class[catalog.class_by_label[part.label]] { present.increment(at) }
+    }
+
+    for at, count in present {
+      if count >= 2 { meetings[at] += 1 }
+    }
+  }
+
+  meetings
 }
 
 Usage is Shown {

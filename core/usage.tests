@@ -20,7 +20,7 @@ test "an excluded class doesn't count against evenness" {
   ])
 
   episode = Episode { classes: [Part { label: "wren", examples: [1], questions: [2] }] }
-  usage = record([episode], catalog, [catalog.classes[0].exclusion(:too_few_items)])
+  usage = record([episode], catalog, [catalog.classes[0].exclusion(:too_few_items)], [])
   expect usage.items == [Uses {}, Uses { examples: 1 }, Uses { questions: 1 }]
   expect usage.classes.map(class => class.label) == ["wren"]
   expect usage.sources.map(source => source.source) == ["dawn", "dusk"]

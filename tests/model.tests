@@ -101,6 +101,17 @@ test "it draws, excludes and refuses exactly when trying every division says tha
   expect outcomes.size == 4 and outcomes.all((_, count) => count >= 10)
 }
 
+test "lists of confusable classes don't change what's possible" {
+  var rng = random.new(3)
+  shape = Shape { classes: 3, examples: 2, questions: 2 }
+  for seed in 0..500 {
+    items = crowded_items(shape, edit rng)
+    labels = Set.of(items.map(item => item.label)).keys()
+    confusable = List.filled_by(2, _ => rng.sample(labels, rng.below(5)))
+    _ = compare_with_model(items, shape, Options { seed, confusable })
+  }
+}
+
 type Few = Int where 1 <= it <= 3
 type Tag = Int where 0 <= it <= 4
 type Tags = List<(Tag, Tag)> where it.size <= 40
