@@ -11,6 +11,7 @@ pub module
 import ./core/catalog { Catalog }
 import ./core/confusable
 import ./core/sampler { Sampler }
+import ./core/sides { Quota }
 import ./core/trial
 import ./core/usage
 
@@ -23,6 +24,8 @@ pub type Options = sampler.Options
 
 pub type Episode = trial.Episode
 pub type Part = trial.Part
+pub type Pair = trial.Pair
+pub type Triplet = trial.Triplet
 pub type Exclusion = catalog.Exclusion
 pub type Reason = catalog.Reason
 
@@ -61,9 +64,75 @@ pub fn draw(
     trials.push(episode)
   }
 
-  Drawn {
-    usage: usage.record(trials, sampler.catalog, sampler.excluded, sampler.confusable.lists),
-    trials,
-    excluded: sampler.excluded,
+  Drawn { usage: sampler.usage(trials), trials, excluded: sampler.excluded }
+}
+
+// Draws pairs of an example and a question, in a random order. `matching` of them have one class,
+// and `differing` have two.
+pub fn draw_pairs(
+  items: [Item],
+  matching: Size,
+  differing: Size,
+  options: Options = Options {},
+) -> Drawn<Pair> fails DuplicateId | UnknownLabel | TooFewClasses {
+  claim if succeeds { result.trials.size == matching + differing }
+  claim if succeeds { result.trials.count(pair => pair.is_match) == matching }
+  claim if succeeds {
+    every pair in result.trials { pair.is_sound(items) }
   }
+
+  var sampler = Sampler.new(Catalog.of(items), 1, 1, options)
+
+  // Each kind has a run of its own, so that each goes round all the classes.
+  var episodes = List<Episode>()
+  for _ in 0..matching { episodes.push(sampler.single()) }
+  for _ in 0..differing {
+    episodes.push(sampler.contrast(Quota { examples: 0, questions: 1 }))
+  }
+
+  sampler.shuffle(edit episodes)
+
+  trials = episodes.map(episode => match episode.classes {
+    [only] => Pair { example: only.examples[0], question: only.questions[0], is_match: true }
+    [asked, other] => Pair {
+      example: other.examples[0],
+      question: asked.questions[0],
+      is_match: false,
+    }
+    else => panic("a pair has one class or two")
+  })
+
+  if trials.count(pair => pair.is_match) != matching
+      or not trials.all(pair => pair.passes_check(items)) {
+    panic("the pairs broke the rules")
+  }
+
+  Drawn { trials, excluded: sampler.excluded, usage: sampler.usage(episodes) }
+}
+
+// Draws `count` triplets.
+pub fn draw_triplets(items: [Item], count: Size, options: Options = Options {}) -> Drawn<Triplet>
+    fails DuplicateId | UnknownLabel | TooFewClasses {
+  claim if succeeds { result.trials.size == count }
+  claim if succeeds {
+    every triplet in result.trials { triplet.is_sound(items) }
+  }
+
+  var sampler = Sampler.new(Catalog.of(items), 1, 1, options)
+  var episodes = List<Episode>(), trials = List<Triplet>()
+  for _ in 0..count {
+    episode = sampler.contrast(Quota { examples: 1, questions: 1 })
+    [asked, other] = episode.classes else panic("a contrast has two classes")
+    triplet = Triplet {
+      anchor: asked.questions[0],
+      positive: asked.examples[0],
+      negative: other.examples[0],
+    }
+
+    if not triplet.passes_check(items) { panic("a triplet broke the rules") }
+    trials.push(triplet)
+    episodes.push(episode)
+  }
+
+  Drawn { trials, excluded: sampler.excluded, usage: sampler.usage(episodes) }
 }

@@ -7,6 +7,7 @@ import ./rotation { Rotation }
 import ./sides { Budget, Quota }
 import ./stock { Stock }
 import ./trial { Episode, Shape }
+import ./usage { Usage }
 
 pub data Options {
   seed: Int = 0,
@@ -49,9 +50,9 @@ SearchLimitReached is Shown {
 }
 
 pub type Sampler {
-  pub readonly catalog: Catalog,
+  catalog: Catalog,
   pub readonly excluded: List<Exclusion>,
-  pub readonly confusable: Confusable,
+  confusable: Confusable,
   stocks: List<Stock>,
   classes: Rotation,
   search_limit: Positive,
@@ -109,6 +110,47 @@ pub fn Sampler.episode(edit self, shape: Shape) -> Episode {
   }
 
   fail SourcesClash { needed: shape.classes }
+}
+
+// Draws one class, with one example and one question. The sampler has to have been made for those.
+pub fn Sampler.single(edit self) -> Episode {
+  @need_classes(1)
+  @deal_without_search([(@candidates([], 1)[0], Quota { examples: 1, questions: 1 })])
+}
+
+// Draws two classes. The first fills `quota`, which has one question and at most one example, and
+// the second gives one example. The sampler has to have been made for one example and one question.
+pub fn Sampler.contrast(edit self, quota: Quota) -> Episode {
+  @need_classes(2)
+  candidates = @candidates(@confusable.next(2, @classes, edit @rng), 2)
+
+  // The question goes to the class that has had fewer, so that no class is only ever the wrong
+  // answer.
+  var asked = candidates[0], other = candidates[1]
+  if @stocks[other].questions_dealt < @stocks[asked].questions_dealt {
+    swap(edit asked, edit other)
+  }
+
+  @deal_without_search([(asked, quota), (other, Quota { examples: 1, questions: 0 })])
+}
+
+pub fn Sampler.shuffle(edit self, edit episodes: [Episode]) { @rng.shuffle(edit episodes) }
+
+pub fn Sampler.usage(self, episodes: [Episode]) -> Usage {
+  usage.record(episodes, @catalog, @excluded, @confusable.lists)
+}
+
+// For a trial whose only question is from its first class, so that no classes can clash.
+fn Sampler.deal_without_search(edit self, quotas: [(Size, Quota)]) -> Episode {
+  trial_size = quotas.sum(((_, quota)) => quota.total())
+  var draft = Draft.new(), budget = Budget { dead_ends: 0 }
+  for (class, quota) in quotas {
+    if draft.add(@stocks[class].request(quota, trial_size), edit budget) is not :added {
+      panic("a usable class has two sources, and only one can have given the question")
+    }
+  }
+
+  @deal(draft)
 }
 
 fn Sampler.need_classes(self, needed: Int) {

@@ -7,7 +7,13 @@ import ./sides { Demand, Quota, Side, Supply }
 import ./trial { Part }
 
 // The rotation has a member for each pile.
-pub type Stock { class: Size, label: Text, piles: List<StockPile>, rotation: Rotation }
+pub type Stock {
+  class: Size,
+  label: Text,
+  piles: List<StockPile>,
+  rotation: Rotation,
+  pub readonly questions_dealt: Size = 0,
+}
 
 // `dealt` counts the items that have gone to each side.
 data StockPile { source: Size, deck: Deck, dealt: Quota }
@@ -63,5 +69,6 @@ pub fn Stock.deal(edit self, shares: [Share], edit rng: Rng) -> Part {
     @rotation.advance(share.pile, share.count, edit rng)
   }
 
+  @questions_dealt += part.questions.size
   part
 }

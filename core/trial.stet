@@ -107,3 +107,41 @@ fn has_sources_apart(parts: [Part], items: [Item]) -> Bool {
 
   parts.all(part => part.questions.all(at => at < items.size and not shown.has(items[at].source)))
 }
+
+// `is_match` says whether the two items are of the same class.
+pub data Pair { example: Size, question: Size, is_match: Bool }
+
+pub spec fn Pair.is_sound(self, items: [Item]) -> Bool {
+  @example < items.size
+    and @question < items.size
+    and @is_match == (items[@example].label == items[@question].label)
+    and items[@example].source != items[@question].source
+}
+
+pub fn Pair.passes_check(self, items: [Item]) -> Bool {
+  claim result == @is_sound(items)
+
+  example = items.get(@example) else return false
+  question = items.get(@question) else return false
+  @is_match == (example.label == question.label) and example.source != question.source
+}
+
+// The anchor is the question. The positive is an example of its class, and the negative of another.
+pub data Triplet { anchor: Size, positive: Size, negative: Size }
+
+pub spec fn Triplet.is_sound(self, items: [Item]) -> Bool {
+  @anchor < items.size
+    and @positive < items.size
+    and @negative < items.size
+    and items[@positive].label == items[@anchor].label
+    and items[@negative].label != items[@anchor].label
+    and items[@positive].source != items[@anchor].source
+    and items[@negative].source != items[@anchor].source
+}
+
+pub fn Triplet.passes_check(self, items: [Item]) -> Bool {
+  claim result == @is_sound(items)
+
+  Pair { example: @positive, question: @anchor, is_match: true }.passes_check(items)
+    and Pair { example: @negative, question: @anchor, is_match: false }.passes_check(items)
+}

@@ -42,3 +42,15 @@ test "an item that's mislabeled or doesn't exist is caught" {
   expect not passes([wren, owl([3, 4], [6])])
   expect not passes([wren, owl([4, 5], [8])])
 }
+
+test "a pair has to keep its sources apart, and be right about whether it matches" {
+  expect Pair { example: 0, question: 2, is_match: true }.passes_check(items)
+  expect not Pair { example: 0, question: 2, is_match: false }.passes_check(items)
+  expect not Pair { example: 0, question: 7, is_match: false }.passes_check(items)
+}
+
+test "a triplet's examples may share a source with each other, but not with its anchor" {
+  expect Triplet { anchor: 2, positive: 0, negative: 7 }.passes_check(items)
+  expect not Triplet { anchor: 0, positive: 2, negative: 7 }.passes_check(items)
+  expect not Triplet { anchor: 0, positive: 1, negative: 5 }.passes_check(items)
+}

@@ -1,0 +1,90 @@
+// Tests pairs and triplets.
+import ../episodes { Item, Options, TooFewClasses, draw_pairs, draw_triplets }
+import ./helpers { expect_usage, items_of, unrelated_items }
+
+type Tag = Int where 0 <= it <= 3
+type Tags = List<(Tag, Tag)> where it.size <= 20
+
+// Two classes that are certainly usable, and any others. They all share the same few sources.
+fn items_with(tags: [(Tag, Tag)]) -> List<Item> {
+  items_of("0:01 1:01 " + tags.map(((label, source)) => "{label}:{source}").join(" "))
+}
+
+test "pairs come in the numbers asked for, with their sources apart" (
+  tags: Tags,
+  matching: u8,
+  differing: u8,
+  seed: Int,
+) {
+  items = items_with(tags)
+  drawn = draw_pairs(items, matching, differing, Options { seed })
+  expect drawn.trials.count(pair => pair.is_match) == matching
+  expect drawn.trials.count(pair => not pair.is_match) == differing
+  for pair in drawn.trials {
+    expect items[pair.example].source != items[pair.question].source
+    expect (items[pair.example].label == items[pair.question].label) == pair.is_match
+  }
+
+  expect_usage(
+    drawn.usage,
+    items,
+    drawn.trials.map(pair => pair.example),
+    drawn.trials.map(pair => pair.question),
+  )
+}
+
+test "a triplet's anchor shares a class with its positive, and a source with neither" (
+  tags: Tags,
+  count: u8,
+  seed: Int,
+) {
+  items = items_with(tags)
+  drawn = draw_triplets(items, count, Options { seed })
+  expect drawn.trials.size == count
+  for triplet in drawn.trials {
+    anchor = items[triplet.anchor]
+    expect items[triplet.positive].label == anchor.label
+      and items[triplet.negative].label != anchor.label
+    expect items[triplet.positive].source != anchor.source
+      and items[triplet.negative].source != anchor.source
+  }
+
+  examples =
+    drawn.trials.map(triplet => triplet.positive) + drawn.trials.map(triplet => triplet.negative)
+  expect_usage(drawn.usage, items, examples, drawn.trials.map(triplet => triplet.anchor))
+}
+
+test "a pair's place doesn't give its answer away" {
+  trials = draw_pairs(unrelated_items([4, 4]), 100, 100).trials
+  expect 35 <= trials[..100].count(pair => pair.is_match) <= 65
+  expect 70 <= trials.chunks_by(pair => pair.is_match).size <= 130
+}
+
+test "every class is in its share of both kinds of pair" {
+  items = unrelated_items([2, 90, 5])
+  drawn = draw_pairs(items, 30, 30)
+  for class in drawn.usage.classes {
+    expect drawn.trials.count(pair => pair.is_match and items[pair.example].label == class.label)
+      == 10
+    expect class.trials == 30
+  }
+}
+
+test "a rare class is the anchor about as often as a common one" {
+  usage = draw_triplets(unrelated_items([2, 90, 5, 30, 3]), 500).usage
+  expect usage.classes.all(class => class.trials == 200 and 98 <= class.uses.questions <= 102)
+}
+
+test "confusable classes make the differing pairs and the negatives" {
+  items = unrelated_items([3; 6])
+  options = Options { confusable: [["0", "1"], ["2", "3"]], confusable_percent: 100 }
+  expect draw_pairs(items, 6, 10, options).usage.confusable_trials == [5, 5]
+  expect draw_triplets(items, 10, options).usage.confusable_trials == [5, 5]
+}
+
+test "a class with one source is excluded, even as a negative" {
+  items = items_of("wren:ab lone:cc")
+  expect draw_pairs(items, 3, 0).excluded.map(each => each.reason) == [:one_source]
+  expect draw_pairs(items, 3, 1) fails TooFewClasses { needed: 2, usable: 1, .. }
+  expect draw_triplets(items, 1) fails TooFewClasses { needed: 2, usable: 1, .. }
+}
