@@ -1,0 +1,54 @@
+// Times large draws, and prints how even they were.
+import episodes { Item, Options, Shape, Usage }
+import random
+
+// Makes classes of `size` items. `source_of` is given a class and an item's place in it.
+fn collection(classes: Int, size: Int, source_of: fn(Int, Int) -> Int) -> List<Item> {
+  List.filled_by(classes * size, at => {
+    Item { id: "{at}", label: "{at / size}", source: "{source_of(at / size, at % size)}" }
+  })
+}
+
+fn timed<E>(title: Str, draw: fn() -> Usage fails E) fails E {
+  start = Clock.monotonic()
+  usage = draw()
+  Console.print("{title}: {(Clock.monotonic() - start).ms()} ms\n{usage}\n")
+}
+
+fn shape(classes: Int, examples: Int, questions: Int) -> Shape {
+  Shape { classes, examples, questions }
+}
+
+fn main() {
+  photos = collection(1_000, 1_000, (class, at) => class * 1_000 + at)
+  timed("a million photos, no trials", () => episodes.draw(photos, shape(5, 5, 15), 0).usage)
+  timed("photos, 10,000 of 5 classes", () => episodes.draw(photos, shape(5, 5, 15), 10_000).usage)
+  timed("photos, 100 of 1,000 classes", () => episodes.draw(photos, shape(1_000, 5, 15), 100).usage)
+  timed("photos, 500,000 pairs", () => episodes.draw_pairs(photos, 250_000, 250_000).usage)
+  timed("photos, 500,000 triplets", () => episodes.draw_triplets(photos, 500_000).usage)
+
+  // Twenty writers each wrote every letter once.
+  letters = collection(1_600, 20, (_, at) => at)
+  timed("letters, 8,000 of 20 classes", () => episodes.draw(letters, shape(20, 1, 5), 8_000).usage)
+  timed("letters, none to spare", () => episodes.draw(letters, shape(20, 5, 15), 8_000).usage)
+
+  // Each bird was taped by a few of 50 people, and the first few people taped the most.
+  var rng = random.new(1)
+  songs = collection(500, 30, (_, _) => rng.below(1 + rng.below(1 + rng.below(50))) / 2)
+  timed("songs, 10,000 of 10 classes", () => episodes.draw(songs, shape(10, 5, 15), 10_000).usage)
+  timed("songs, 200 of 100 classes", () => episodes.draw(songs, shape(100, 5, 15), 200).usage)
+
+  // Each product was in just two of 40 shoots, so that classes often clash.
+  products = collection(2_000, 10, (class, at) => (class + at % 2 * (1 + class / 40 % 39)) % 40)
+  timed(
+    "products, 5,000 of 30 classes",
+    () => episodes.draw(products, shape(30, 3, 3), 5_000).usage,
+  )
+
+  // Each word was written by 20 of 60 people, and a trial needs all of them.
+  writers = List.filled_by(60, at => at)
+  teams = List.filled_by(300, _ => rng.sample(writers, 20))
+  words = collection(300, 20, (class, at) => teams[class][at])
+  timed("words, 200 of 10 classes", () => episodes.draw(words, shape(10, 5, 15), 200).usage)
+  timed("words, 20 of 20 classes", () => episodes.draw(words, shape(20, 5, 15), 20).usage)
+}
