@@ -51,4 +51,9 @@ fn main() {
   words = collection(300, 20, (class, at) => teams[class][at])
   timed("words, 200 of 10 classes", () => episodes.draw(words, shape(10, 5, 15), 200).usage)
   timed("words, 20 of 20 classes", () => episodes.draw(words, shape(20, 5, 15), 20).usage)
+
+  start = Clock.monotonic()
+  _ = episodes.draw(words, shape(60, 5, 15), 1) catch e {
+    Console.print("words, 60 classes: {(Clock.monotonic() - start).ms()} ms\n{e}")
+  }
 }

@@ -12,7 +12,8 @@ pub data Item {
 // The items that one class has from one source. They're positions in the caller's list.
 pub data Pile { source: Size, items: List<Size> }
 
-pub data Class { label: Text, piles: List<Pile> }
+// `shared_sources` counts its sources that another class has too.
+pub data Class { label: Text, piles: List<Pile>, shared_sources: Size = 0 }
 
 // Classes and sources are numbered in the order in which they first appear.
 pub data Catalog { classes: List<Class>, class_by_label: Map<Text, Size>, sources: List<Text> }
@@ -40,7 +41,19 @@ pub fn Catalog.of(items: [Item]) -> Catalog {
     piles[pile].items.push(at)
   }
 
+  count_shared_sources(edit classes, source_by_name.size)
   Catalog { classes, class_by_label, sources: source_by_name.keys() }
+}
+
+fn count_shared_sources(edit classes: [Class], source_count: Size) {
+  var classes_per_source = List.filled(source_count, 0)
+  for class in classes {
+    for pile in class.piles { classes_per_source[pile.source] += 1 }
+  }
+
+  for edit class in classes {
+    class.shared_sources = class.piles.count(pile => classes_per_source[pile.source] > 1)
+  }
 }
 
 // The number of items from each of the class's sources.

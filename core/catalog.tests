@@ -12,8 +12,9 @@ test "items are grouped by class and source, and a source keeps its number acros
     Class {
       label: "wren",
       piles: [Pile { source: 0, items: [0, 3] }, Pile { source: 1, items: [2] }],
+      shared_sources: 1,
     },
-    Class { label: "robin", piles: [Pile { source: 1, items: [1] }] },
+    Class { label: "robin", piles: [Pile { source: 1, items: [1] }], shared_sources: 1 },
   ]
 }
 

@@ -10,6 +10,7 @@ import ./trial { Part }
 pub type Stock {
   class: Size,
   label: Text,
+  shared_sources: Size,
   piles: List<StockPile>,
   rotation: Rotation,
   pub readonly questions_dealt: Size = 0,
@@ -27,15 +28,21 @@ pub fn Stock.new(id: Size, class: Class, edit rng: Rng) -> Stock {
     }
   })
 
-  Stock { class: id, label: class.label, piles, rotation: Rotation.new(class.sizes(), edit rng) }
+  Stock {
+    class: id,
+    label: class.label,
+    shared_sources: class.shared_sources,
+    piles,
+    rotation: Rotation.new(class.sizes(), edit rng),
+  }
 }
 
 // Offers the piles that are due soonest, for a trial with `trial_size` items in all.
-//
-// That many piles are always enough. The other classes can't use more sources than they have items,
-// which leaves this class a source of its own for each item that it needs.
 pub fn Stock.request(self, quota: Quota, trial_size: Size) -> Request {
-  members = @rotation.first(trial_size)
+  // The other classes can only take shared sources, and no more of them than they have items. So
+  // this many piles leave a free source for each item that's needed, and more would never help.
+  contested = min(@shared_sources, trial_size - quota.total())
+  members = @rotation.first(quota.total() + contested)
   supplies = members.map(member => {
     Supply { source: @piles[member.id].source, size: member.size, leaning: @leaning(member, quota) }
   })

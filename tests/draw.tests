@@ -54,6 +54,13 @@ test "classes that can't share a trial are kept apart, and still take turns" {
   for label in ["x", "y", "z"] { expect trials_with(label, trials) == 20 }
 }
 
+test "a class reaches past its least used sources if other classes hold them all on one side" {
+  // The first three classes force a, b and c onto the same side.
+  items = items_of("x:paa y:pbb z:pcc last:abcm")
+  trials = draw(items, Shape { classes: 4, examples: 1, questions: 2 }, 50).trials
+  expect trials_with("last", trials) == 50
+}
+
 test "it says so when no choice of classes can share a trial" {
   expect draw(items_of("x:ab y:bc z:ca"), one_each(3), 1) fails SourcesClash { needed: 3 }
 }
