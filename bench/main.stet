@@ -45,6 +45,17 @@ fn main() {
     () => episodes.draw(products, shape(30, 3, 3), 5_000).usage,
   )
 
+  // A shop's 24,000 articles fall into 12 categories, within which they're easily confused.
+  articles = collection(24_000, 5, (class, at) => class * 5 + at)
+  options = Options {
+    confusable: List.filled_by(12, list => List.filled_by(2_000, at => "{list * 2_000 + at}")),
+  }
+
+  timed(
+    "articles, 100,000 triplets",
+    () => episodes.draw_triplets(articles, 100_000, options).usage,
+  )
+
   // Each word was written by 20 of 60 people, and a trial needs all of them.
   writers = List.filled_by(60, at => at)
   teams = List.filled_by(300, _ => rng.sample(writers, 20))

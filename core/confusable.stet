@@ -14,50 +14,76 @@ UnknownLabel is Shown {
   }
 }
 
+// A list's usable classes, which take turns in its trials. The rotation's ids are positions in
+// `classes`.
+type Roster { classes: List<Size>, positions: Map<Size, Size>, rotation: Rotation }
+
+fn Roster.new(take classes: List<Size>, edit rng: Rng) -> Roster {
+  var positions = Map<Size, Size>()
+  for at, class in classes { positions[class] = at }
+  rotation = Rotation.new(List.filled(classes.size, Size(1)), edit rng)
+  Roster { classes, positions, rotation }
+}
+
 // The rotation has a member for each list. A list gets a turn for each of its usable classes, so
 // that those in a long list are drawn as often as those in a short one.
 pub type Confusable {
-  pub readonly lists: List<List<Size>>,
+  rosters: List<Roster>,
   rotation: Rotation,
   percent: Percent,
   owed: Int,  // In hundredths of a trial.
 }
 
 pub fn Confusable.new(
-  labels: [List<Text>],
+  lists: [List<Text>],
   percent: Percent,
   catalog: Catalog,
-  classes: Rotation,
+  usable: Rotation,
   edit rng: Rng,
 ) -> Confusable {
-  lists = labels.map(list => {
+  rosters = lists.map(list => {
     // Ignoring a misspelled label would quietly make the test easier.
-    ids = list.map(label => catalog.class_by_label.get(label) else fail UnknownLabel { label })
-    classes.among(Set.of(ids).keys())
+    classes = list.map(label => catalog.class_by_label.get(label) else fail UnknownLabel { label })
+    Roster.new(Set.of(classes).keys().filter(class => usable.has(class)), edit rng)
   })
 
   // An empty list needs a size, and is retired when its turn comes.
-  rotation = Rotation.new(lists.map(list => Size(max(list.size, 1))), edit rng)
-  Confusable { lists, rotation, percent, owed: 0 }
+  rotation = Rotation.new(rosters.map(roster => Size(max(roster.classes.size, 1))), edit rng)
+  Confusable { rosters, rotation, percent, owed: 0 }
 }
 
-// Returns the classes that the next trial should favor, which is none for an ordinary trial. `room`
-// is the number of classes in the trial.
-pub fn Confusable.next(edit self, room: Int, classes: Rotation, edit rng: Rng) -> List<Size> {
-  if room < 2 { return [] }
+pub fn Confusable.lists(self) -> List<List<Size>> { @rosters.map(roster => roster.classes) }
+
+// Returns the list that the next trial should be built around, or none for an ordinary trial.
+pub fn Confusable.next_list(edit self) -> Size? {
   @owed += @percent
-  if @owed <= 0 { return [] }
+  if @owed <= 0 { return none }
   @owed -= 100
 
   while @rotation.first(1) is [list] {
-    usable = classes.among(@lists[list.id])
-    if usable.size >= 2 {
-      @rotation.advance(list.id, min(usable.size, room), edit rng)
-      return usable
-    }
-
+    if @rosters[list.id].rotation.size() >= 2 { return list.id }
     @rotation.retire(list.id)
   }
 
-  []
+  none
+}
+
+// The first `count` classes of a list, in the order in which they're due.
+pub fn Confusable.first(self, list: Size, count: Size) -> List<Size> {
+  roster = @rosters[list]
+  roster.rotation.first(count).map(member => roster.classes[member.id])
+}
+
+// Notes the classes of a trial that was built around a list.
+pub fn Confusable.advance(edit self, list: Size, classes: [Size], edit rng: Rng) {
+  edit roster = @rosters[list]
+  positions = classes.filter_map(class => roster.positions.get(class))
+  for at in positions { roster.rotation.advance(at, 1, edit rng) }
+  @rotation.advance(list, positions.size, edit rng)
+}
+
+pub fn Confusable.retire(edit self, class: Size) {
+  for edit roster in @rosters {
+    if roster.positions.get(class) is some(at) { roster.rotation.retire(at) }
+  }
 }

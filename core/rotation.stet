@@ -42,11 +42,7 @@ pub fn Rotation.first(self, count: Size) -> List<Member> {
   first
 }
 
-// Puts these members in the order in which they're due, and leaves out any that are retired.
-pub fn Rotation.among(self, ids: [Size]) -> List<Size> {
-  keys = ids.map(id => (@members[id].due(), id)).filter(key => @queue.has(key))
-  keys.sorted().map(((_, id)) => id)
-}
+pub fn Rotation.has(self, id: Size) -> Bool { @queue.has((@members[id].due(), id)) }
 
 pub fn Rotation.advance(edit self, id: Size, turns: Size, edit rng: Rng) {
   @retire(id)

@@ -94,19 +94,19 @@ pub fn Sampler.episode(edit self, shape: Shape) -> Episode {
   @need_classes(shape.classes)
   quota = Quota { examples: shape.examples, questions: shape.questions }
   var budget = Budget { dead_ends: @search_limit }
-  var favorites = @confusable.next(shape.classes, @classes, edit @rng)
+  list = if shape.classes >= 2 { @confusable.next_list() } else { none }
   while @classes.size() >= shape.classes {
-    if @search(favorites, shape.classes, quota, edit budget) is some(draft) {
+    if @search(list, shape.classes, quota, edit budget) is some(draft) {
       // Otherwise a class's place would show how much it had been used.
-      var episode = @deal(draft)
+      var episode = @deal(draft, list)
       @rng.shuffle(edit episode.classes)
       return episode
     }
 
-    first = @candidates(favorites, 1)[0]
+    first = @candidates(list, 1)[0]
     @excluded.push(@catalog.classes[first].exclusion(:fits_no_trial))
     @classes.retire(first)
-    favorites.retain(id => id != first)
+    @confusable.retire(first)
   }
 
   fail SourcesClash { needed: shape.classes }
@@ -115,14 +115,15 @@ pub fn Sampler.episode(edit self, shape: Shape) -> Episode {
 // Draws one class, with one example and one question. The sampler has to have been made for those.
 pub fn Sampler.single(edit self) -> Episode {
   @need_classes(1)
-  @deal_without_search([(@candidates([], 1)[0], Quota { examples: 1, questions: 1 })])
+  @deal_without_search([(@candidates(none, 1)[0], Quota { examples: 1, questions: 1 })], none)
 }
 
 // Draws two classes. The first fills `quota`, which has one question and at most one example, and
 // the second gives one example. The sampler has to have been made for one example and one question.
 pub fn Sampler.contrast(edit self, quota: Quota) -> Episode {
   @need_classes(2)
-  candidates = @candidates(@confusable.next(2, @classes, edit @rng), 2)
+  list = @confusable.next_list()
+  candidates = @candidates(list, 2)
 
   // The question goes to the class that has had fewer, so that no class is only ever the wrong
   // answer.
@@ -131,17 +132,17 @@ pub fn Sampler.contrast(edit self, quota: Quota) -> Episode {
     swap(edit asked, edit other)
   }
 
-  @deal_without_search([(asked, quota), (other, Quota { examples: 1, questions: 0 })])
+  @deal_without_search([(asked, quota), (other, Quota { examples: 1, questions: 0 })], list)
 }
 
 pub fn Sampler.shuffle(edit self, edit episodes: [Episode]) { @rng.shuffle(edit episodes) }
 
 pub fn Sampler.usage(self, episodes: [Episode]) -> Usage {
-  usage.record(episodes, @catalog, @excluded, @confusable.lists)
+  usage.record(episodes, @catalog, @excluded, @confusable.lists())
 }
 
 // For a trial whose only question is from its first class, so that no classes can clash.
-fn Sampler.deal_without_search(edit self, quotas: [(Size, Quota)]) -> Episode {
+fn Sampler.deal_without_search(edit self, quotas: [(Size, Quota)], list: Size?) -> Episode {
   trial_size = quotas.sum(((_, quota)) => quota.total())
   var draft = Draft.new(), budget = Budget { dead_ends: 0 }
   for (class, quota) in quotas {
@@ -150,7 +151,7 @@ fn Sampler.deal_without_search(edit self, quotas: [(Size, Quota)]) -> Episode {
     }
   }
 
-  @deal(draft)
+  @deal(draft, list)
 }
 
 fn Sampler.need_classes(self, needed: Int) {
@@ -160,22 +161,18 @@ fn Sampler.need_classes(self, needed: Int) {
 
 // The usable classes in the order in which they should be tried, as far as the first `count` at
 // least.
-fn Sampler.candidates(self, favorites: [Size], count: Size) -> List<Size> {
-  var candidates = Set.of(favorites)
+fn Sampler.candidates(self, list: Size?, count: Size) -> List<Size> {
+  var candidates = Set<Size>()
+  if list is some(id) { candidates.extend(@confusable.first(id, count)) }
+  if candidates.size == count { return candidates.keys() }
   for member in @classes.first(count) { _ = candidates.add(member.id) }
   candidates.keys()
 }
 
 // Finds the earliest choice of `needed` candidates that includes the first one and can share a
 // trial. Returns none if there certainly isn't one.
-fn Sampler.search(
-  self,
-  favorites: [Size],
-  needed: Size,
-  quota: Quota,
-  edit budget: Budget,
-) -> Draft? {
-  var draft = Draft.new(), candidates = @candidates(favorites, needed)
+fn Sampler.search(self, list: Size?, needed: Size, quota: Quota, edit budget: Budget) -> Draft? {
+  var draft = Draft.new(), candidates = @candidates(list, needed)
   var chosen = List<Size>(), next = 0, is_certain = true
   while chosen.size < needed {
     if @classes.size() - next < needed - chosen.size {
@@ -185,7 +182,7 @@ fn Sampler.search(
       continue
     }
 
-    if next == candidates.size { candidates = @candidates(favorites, 2 * next) }
+    if next == candidates.size { candidates = @candidates(list, 2 * next) }
     request = @stocks[candidates[next]].request(quota, needed * quota.total())
 
     // One hard choice of classes mustn't use up what would have found an easy one.
@@ -213,7 +210,11 @@ fn Sampler.search(
   }
 }
 
-fn Sampler.deal(edit self, draft: Draft) -> Episode {
+fn Sampler.deal(edit self, draft: Draft, list: Size?) -> Episode {
+  if list is some(id) {
+    @confusable.advance(id, draft.requests.map(request => request.class), edit @rng)
+  }
+
   var episode = Episode { classes: [] }
   for at, request in draft.requests {
     episode.classes.push(@stocks[request.class].deal(draft.shares[at], edit @rng))
