@@ -15,3 +15,16 @@
 5. A rare class gets its turn as often as a common one, and no item waits forever.
 6. The record of use matches the trials that I was given.
 7. The same items, request and seed give me the same trials.
+
+## Other rules
+- Classes are used evenly before items are, so a rare class's items are used more often than a common one's. Sources aren't evened out, and only reported.
+- A class is only found to fit no trial when its turn comes. Until then it's listed as usable, with no trials.
+- A draw of no trials still lists the classes that can't fill both sides, and doesn't fail for lack of classes.
+- A longer draw of episodes or triplets begins with the trials of a shorter one. Pairs are shuffled, so theirs differ.
+- An episode's classes are in a random order.
+- Of the two classes in a triplet or a differing pair, the one that has had fewer questions gives the question.
+- Confusable trials are spread evenly through a draw, and their number is rounded up.
+- A list with fewer than two usable classes is passed over, and if no list is left, every trial is an ordinary one. Lists have no effect on trials of one class.
+- Keeping sources apart comes before keeping a list together, so a class that clashes with the rest of its list is drawn without them.
+- One choice of classes gets at most a hundredth of `search_limit`. If that doesn't settle it, the trial takes other classes, and nothing is excluded for it.
+- An empty source is a source like any other, so all the items that have it count as one source.
