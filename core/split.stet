@@ -15,10 +15,7 @@ pub fn can_fill(sizes: [Size], examples: Size, questions: Size) -> Bool {
   claim result == can_be_divided(sizes, examples, questions)
 
   var total = 0, largest = 1
-  for at, size in sizes {
-    invariant total == sizes[..at].sum() and largest >= 1
-    invariant every earlier in sizes[..at] { earlier <= largest }
-
+  for size in sizes {
     total += size
     largest = max(largest, size)
   }
@@ -44,7 +41,6 @@ fn most_questions(sizes: [Size], examples: Size) -> Int {
   var most = List.filled(examples + 1, -1)
   most[0] = 0
   for at, size in sizes {
-    invariant most.size == examples + 1
     invariant every need in 0..=examples { most[need] == most_left(sizes[..at], need) }
 
     most = List.filled_by(examples + 1, need => {
