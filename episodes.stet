@@ -16,7 +16,6 @@ import ./core/trial
 import ./core/usage
 
 pub type Positive = catalog.Positive
-
 pub type Item = catalog.Item
 pub type Shape = trial.Shape
 pub type Percent = confusable.Percent
