@@ -97,6 +97,14 @@ test "the record shows that a rare class's items are used more" {
     """
 }
 
+test "the record tells even sources from even items" {
+  expect "{draw(items_of("wren:aaaab"), one_each(1), 8).usage}" == """
+    classes: 8 to 8 uses each, 0 unused, evenness 1.000
+    items:   2 to 8 uses each, 0 unused, evenness 0.640
+    sources: 8 to 8 uses each, 0 unused, evenness 1.000
+    """
+}
+
 type ClassSize = Int where 5 <= it <= 30
 type ClassSizes = List<ClassSize> where 3 <= it.size <= 10
 

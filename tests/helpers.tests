@@ -1,4 +1,4 @@
-import ../episodes { Episode, Item, Usage, Uses }
+import ../episodes { Episode, Item }
 
 // Each class is a label, a colon, and a letter for each item's source, as in "wren:aab".
 pub fn items_of(classes: Str) -> List<Item> {
@@ -29,23 +29,4 @@ pub fn labels(episode: Episode) -> List<Text> { episode.classes.map(part => part
 
 pub fn trials_with(label: Str, trials: [Episode]) -> Int {
   trials.count(episode => episode.classes.any(part => part.label == label))
-}
-
-// Recounts a record from all the examples and questions of its trials.
-pub fn expect_usage(usage: Usage, items: [Item], examples: [Size], questions: [Size]) {
-  expect usage.items
-    == List.filled_by(items.size, at => uses_where(examples, questions, each => each == at))
-  for class in usage.classes {
-    expect class.uses == uses_where(examples, questions, at => items[at].label == class.label)
-  }
-
-  for each in usage.sources {
-    expect each.uses == uses_where(examples, questions, at => items[at].source == each.source)
-  }
-
-  expect usage.sources.sum(each => each.uses.total()) == examples.size + questions.size
-}
-
-fn uses_where(examples: [Size], questions: [Size], matches: fn(Size) -> Bool) -> Uses {
-  Uses { examples: examples.count(matches), questions: questions.count(matches) }
 }

@@ -1,7 +1,8 @@
 // Compares the package with the spec's own words, on collections small enough to try everything.
 import random { Rng }
 import ../episodes { Episode, Item, Options, Shape, SourcesClash, TooFewClasses, draw }
-import ./helpers { expect_usage, trials_with }
+import ./helpers { trials_with }
+import ./recount { Lineup, expect_usage, unfillable }
 
 const source_count = 7
 
@@ -52,26 +53,30 @@ fn compare_with_model(items: [Item], shape: Shape, options: Options) -> Text {
   sets = fillable_sets(items, shape)
   fillable = Set.of(sets.flat_map(set => set))
   possible = Set.of(sets.filter(set => set.size >= shape.classes).flat_map(set => set))
-  if fillable.size < shape.classes {
-    expect draw(items, shape, 1, options) fails TooFewClasses { .. }
+  excluded = unfillable(items, shape.examples, shape.questions)
+  needed = shape.classes
+  expect draw(items, shape, 0, options).excluded == excluded
+  if fillable.size < needed {
+    usable = fillable.size
+    expect draw(items, shape, 1, options) fails TooFewClasses { needed, usable, excluded }
     return "too few"
   }
 
   if possible.is_empty() {
-    expect draw(items, shape, 1, options) fails SourcesClash { .. }
+    expect draw(items, shape, 1, options) fails SourcesClash { needed }
     return "clash"
   }
 
   drawn = draw(items, shape, 12, options)
   expect drawn.trials.size == 12
   for episode in drawn.trials { expect_rules(episode, items, shape) }
-  parts = drawn.trials.flat_map(episode => episode.classes)
-  expect_usage(
-    drawn.usage,
-    items,
-    parts.flat_map(part => part.examples),
-    parts.flat_map(part => part.questions),
-  )
+  lineups = drawn.trials.map(episode => Lineup {
+    examples: episode.classes.flat_map(part => part.examples),
+    questions: episode.classes.flat_map(part => part.questions),
+  })
+
+  expect_usage(drawn.usage, lineups, items, drawn.excluded, options)
+  expect drawn.excluded.filter(each => each.reason != :fits_no_trial) == excluded
   expect drawn.usage.classes.all(class => class.trials == trials_with(class.label, drawn.trials))
   expect Set.of(drawn.usage.classes.map(class => class.label)) == possible
   for label in Set.of(items.map(item => item.label)) {

@@ -1,23 +1,34 @@
 // Tests pairs and triplets.
-import ../episodes { Item, Options, TooFewClasses, draw_pairs, draw_triplets }
-import ./helpers { expect_usage, items_of, unrelated_items }
+import ../episodes { Exclusion, Item, Options, TooFewClasses, draw_pairs, draw_triplets }
+import ./helpers { items_of, unrelated_items }
+import ./recount { Lineup, expect_usage, unfillable }
 
 type Tag = Int where 0 <= it <= 3
 type Tags = List<(Tag, Tag)> where it.size <= 20
+type Listed = List<Tag> where it.size <= 4
+type Lists = List<Listed> where it.size <= 3
 
 // Two classes that are certainly usable, and any others. They all share the same few sources.
 fn items_with(tags: [(Tag, Tag)]) -> List<Item> {
   items_of("0:01 1:01 " + tags.map(((label, source)) => "{label}:{source}").join(" "))
 }
 
+// Lists that may overlap, repeat a class or name an excluded one.
+fn options_with(lists: [Listed], items: [Item], seed: Int) -> Options {
+  labels = Set.of(items.map(item => item.label)).keys()
+  Options { seed, confusable: lists.map(list => list.map(tag => labels[tag % labels.size])) }
+}
+
 test "pairs come in the numbers asked for, with their sources apart" (
   tags: Tags,
   matching: u8,
   differing: u8,
+  lists: Lists,
   seed: Int,
 ) {
   items = items_with(tags)
-  drawn = draw_pairs(items, matching, differing, Options { seed })
+  options = options_with(lists, items, seed)
+  drawn = draw_pairs(items, matching, differing, options)
   expect drawn.trials.count(pair => pair.is_match) == matching
   expect drawn.trials.count(pair => not pair.is_match) == differing
   for pair in drawn.trials {
@@ -25,21 +36,21 @@ test "pairs come in the numbers asked for, with their sources apart" (
     expect (items[pair.example].label == items[pair.question].label) == pair.is_match
   }
 
-  expect_usage(
-    drawn.usage,
-    items,
-    drawn.trials.map(pair => pair.example),
-    drawn.trials.map(pair => pair.question),
-  )
+  lineups =
+    drawn.trials.map(pair => Lineup { examples: [pair.example], questions: [pair.question] })
+  expect_usage(drawn.usage, lineups, items, drawn.excluded, options)
+  expect drawn.excluded == unfillable(items, 1, 1)
 }
 
 test "a triplet's anchor shares a class with its positive, and a source with neither" (
   tags: Tags,
   count: u8,
+  lists: Lists,
   seed: Int,
 ) {
   items = items_with(tags)
-  drawn = draw_triplets(items, count, Options { seed })
+  options = options_with(lists, items, seed)
+  drawn = draw_triplets(items, count, options)
   expect drawn.trials.size == count
   for triplet in drawn.trials {
     anchor = items[triplet.anchor]
@@ -49,9 +60,12 @@ test "a triplet's anchor shares a class with its positive, and a source with nei
       and items[triplet.negative].source != anchor.source
   }
 
-  examples =
-    drawn.trials.map(triplet => triplet.positive) + drawn.trials.map(triplet => triplet.negative)
-  expect_usage(drawn.usage, items, examples, drawn.trials.map(triplet => triplet.anchor))
+  lineups = drawn.trials.map(triplet => {
+    Lineup { examples: [triplet.positive, triplet.negative], questions: [triplet.anchor] }
+  })
+
+  expect_usage(drawn.usage, lineups, items, drawn.excluded, options)
+  expect drawn.excluded == unfillable(items, 1, 1)
 }
 
 test "a pair's place doesn't give its answer away" {
@@ -87,4 +101,16 @@ test "a class with one source is excluded, even as a negative" {
   expect draw_pairs(items, 3, 0).excluded.map(each => each.reason) == [:one_source]
   expect draw_pairs(items, 3, 1) fails TooFewClasses { needed: 2, usable: 1, .. }
   expect draw_triplets(items, 1) fails TooFewClasses { needed: 2, usable: 1, .. }
+}
+
+test "pairs and triplets list the classes that they leave out, even in a draw of none" {
+  count = each(0, 5)
+  items = items_of("lone:cc wren:ab single:d owl:ce")
+  excluded: List<Exclusion> = [
+    Exclusion { label: "lone", reason: :one_source, items: 2, sources: 1 },
+    Exclusion { label: "single", reason: :too_few_items, items: 1, sources: 1 },
+  ]
+
+  expect draw_pairs(items, count, count).excluded == excluded
+  expect draw_triplets(items, count).excluded == excluded
 }
