@@ -108,7 +108,7 @@ test "the record tells even sources from even items" {
 type ClassSize = Int where 5 <= it <= 30
 type ClassSizes = List<ClassSize> where 3 <= it.size <= 10
 
-test "if no source is shared, classes are within one use of each other, and so are a class's items" (
+test "if each item has its own source, classes are within one use, and so are a class's items" (
   sizes: ClassSizes,
   count: u8,
   seed: Int,

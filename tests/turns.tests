@@ -1,0 +1,123 @@
+// Follows the rotation of each class's items, a trial at a time.
+import random { Rng }
+import ../episodes { Item, Options, Pair, Shape, draw, draw_pairs, draw_triplets }
+import ./helpers { items_of, unrelated_items }
+
+// Four usable classes of uneven sizes, whose sources are shared and uneven too.
+fn uneven_items(edit rng: Rng) -> List<Item> {
+  classes = List.filled_by(4, label => {
+    more = List.filled_by(rng.below(12), _ => "{rng.below(1 + rng.below(5))}")
+    "{label}:0{rng.between(1, 4)}{more.join("")}"
+  })
+
+  items_of(classes.join(" "))
+}
+
+fn some_options(edit rng: Rng) -> Options {
+  Options {
+    seed: rng.below(1_000_000),
+    confusable: [["0", "1"], ["0", "2"]],
+    confusable_percent: 25 * rng.below(3),
+  }
+}
+
+// The uses of each item so far.
+type Tally { items: List<Item>, uses: List<Int> }
+
+fn Tally.new(items: [Item]) -> Tally { Tally { items, uses: List.filled(items.size, 0) } }
+
+// Whether no item of its class has had fewer uses, apart from any that share `rival`'s source.
+fn Tally.is_due(self, chosen: Size, rival: Size? = none) -> Bool {
+  for at, item in @items {
+    if rival is some(other) and item.source == @items[other].source { continue }
+    if item.label == @items[chosen].label and @uses[at] < @uses[chosen] { return false }
+  }
+
+  true
+}
+
+// Two items of a class are a least used one, and the least used of those from other sources.
+fn Tally.are_due(self, a: Size, b: Size) -> Bool {
+  (@is_due(a) and @is_due(b, rival: a)) or (@is_due(b) and @is_due(a, rival: b))
+}
+
+test "each triplet takes the least used items that keep its sources apart" (seed: Int) {
+  var rng = random.new(seed)
+  items = uneven_items(edit rng)
+  var tally = Tally.new(items)
+  for triplet in draw_triplets(items, 150, some_options(edit rng)).trials {
+    expect tally.are_due(triplet.anchor, triplet.positive)
+    expect tally.is_due(triplet.negative, rival: triplet.anchor)
+    for at in [triplet.anchor, triplet.positive, triplet.negative] { tally.uses[at] += 1 }
+  }
+
+  expect not tally.uses.has(0)
+}
+
+// Pairs are shuffled once they're all dealt, the matching ones first. So this finds the order in
+// which they were dealt by drawing one more each time.
+fn pairs_as_dealt(items: [Item], matching: Size, differing: Size, options: Options) -> List<Pair> {
+  var dealt = List<Pair>()
+  for count in 1..=matching + differing {
+    var pairs = draw_pairs(items, min(count, matching), max(count - matching, 0), options).trials
+    for pair in dealt {
+      _ = pairs.swap_remove(pairs.find(pair) else panic("a pair was lost"))
+    }
+
+    dealt.push(pairs[0])
+  }
+
+  dealt
+}
+
+test "each pair takes the least used items that keep its sources apart" {
+  var rng = random.new(1)
+  for _ in 0..40 {
+    items = uneven_items(edit rng)
+    var tally = Tally.new(items)
+    matching = 20 * rng.below(4)
+    for pair in pairs_as_dealt(items, matching, 60 - matching, some_options(edit rng)) {
+      if pair.is_match {
+        expect tally.are_due(pair.question, pair.example)
+      } else {
+        expect tally.is_due(pair.question) and tally.is_due(pair.example, rival: pair.question)
+      }
+
+      for at in [pair.question, pair.example] { tally.uses[at] += 1 }
+    }
+  }
+}
+
+type ClassSize = Int where 2 <= it <= 20
+type ClassSizes = List<ClassSize> where 2 <= it.size <= 6
+
+test "pairs and triplets keep classes, and a class's unrelated items, within one use" (
+  sizes: ClassSizes,
+  matching: u8,
+  count: u8,
+  seed: Int,
+) {
+  items = unrelated_items(sizes.map(size => Int(size)))
+  pairs = draw_pairs(items, matching, count, Options { seed })
+  triplets = draw_triplets(items, count, Options { seed })
+  for usage in [pairs.usage, triplets.usage] {
+    expect usage.class_spread.most - usage.class_spread.least <= 1
+    expect usage.classes.all(class => class.item_spread.most - class.item_spread.least <= 1)
+  }
+}
+
+test "classes that share no source stay within one trial, however lopsided each is" (
+  count: u8,
+  seed: Int,
+) {
+  items = items_of("wren:aaaaaaaab owl:ccd jay:eeffgg tit:hijk")
+  shape = Shape { classes: 3, examples: 1, questions: 2 }
+  spread = draw(items, shape, count, Options { seed }).usage.class_spread
+  expect spread.most - spread.least <= 1
+}
+
+test "a source of one item is in every trial of a class that has just one other" {
+  shape = Shape { classes: 1, examples: 1, questions: 1 }
+  uses = draw(items_of("wren:aaaaaaaaab"), shape, 100).usage.items.map(each => each.total())
+  expect uses[..9].all(count => 11 <= count <= 12) and uses[9] == 100
+}
