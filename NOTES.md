@@ -23,6 +23,7 @@
 - A longer draw of episodes or triplets begins with the trials of a shorter one. Pairs are shuffled, so theirs differ.
 - An episode's classes are in a random order.
 - Of the two classes in a triplet or a differing pair, the one that has had fewer questions gives the question.
+- Where it has the choice, a source goes to the side on which it has had less than its share. So a small source gives anchors as well as positives.
 - Confusable trials are spread evenly through a draw, and their number is rounded up.
 - A list with fewer than two usable classes is passed over, and if no list is left, every trial is an ordinary one. Lists have no effect on trials of one class.
 - Keeping sources apart comes before keeping a list together, so a class that clashes with the rest of its list is drawn without them.

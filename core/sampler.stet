@@ -128,7 +128,7 @@ pub fn Sampler.contrast(edit self, quota: Quota) -> Episode {
   // The question goes to the class that has had fewer, so that no class is only ever the wrong
   // answer.
   var asked = candidates[0], other = candidates[1]
-  if @stocks[other].questions_dealt < @stocks[asked].questions_dealt {
+  if @stocks[other].dealt.questions < @stocks[asked].dealt.questions {
     swap(edit asked, edit other)
   }
 

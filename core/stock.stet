@@ -13,7 +13,7 @@ pub type Stock {
   shared_sources: Size,
   piles: List<StockPile>,
   rotation: Rotation,
-  pub readonly questions_dealt: Size = 0,
+  pub readonly dealt: Quota,  // The total of its piles'.
 }
 
 // `dealt` counts the items that have gone to each side.
@@ -34,6 +34,7 @@ pub fn Stock.new(id: Size, class: Class, edit rng: Rng) -> Stock {
     shared_sources: class.shared_sources,
     piles,
     rotation: Rotation.new(class.sizes(), edit rng),
+    dealt: Quota { examples: 0, questions: 0 },
   }
 }
 
@@ -44,16 +45,18 @@ pub fn Stock.request(self, quota: Quota, trial_size: Size) -> Request {
   contested = min(@shared_sources, trial_size - quota.total())
   members = @rotation.first(quota.total() + contested)
   supplies = members.map(member => {
-    Supply { source: @piles[member.id].source, size: member.size, leaning: @leaning(member, quota) }
+    Supply { source: @piles[member.id].source, size: member.size, leaning: @leaning(member) }
   })
 
   Request { class: @class, demand: Demand { quota, supplies }, piles: members }
 }
 
 // The side on which a pile has had less than its share. The jitter is random, and settles a tie.
-fn Stock.leaning(self, member: Member, quota: Quota) -> Side {
-  dealt = @piles[member.id].dealt
-  surplus = dealt.examples * quota.questions - dealt.questions * quota.examples
+// The share goes by all that the class has dealt, and not by this trial's quota, since a class
+// also gives examples to the triplets in which it's the negative.
+fn Stock.leaning(self, member: Member) -> Side {
+  own = @piles[member.id].dealt
+  surplus = own.examples * @dealt.questions - own.questions * @dealt.examples
   if surplus < 0 or (surplus == 0 and member.jitter % 2 == 0) { :example } else { :question }
 }
 
@@ -76,6 +79,7 @@ pub fn Stock.deal(edit self, shares: [Share], edit rng: Rng) -> Part {
     @rotation.advance(share.pile, share.count, edit rng)
   }
 
-  @questions_dealt += part.questions.size
+  @dealt.examples += part.examples.size
+  @dealt.questions += part.questions.size
   part
 }

@@ -121,3 +121,21 @@ test "a source of one item is in every trial of a class that has just one other"
   uses = draw(items_of("wren:aaaaaaaaab"), shape, 100).usage.items.map(each => each.total())
   expect uses[..9].all(count => 11 <= count <= 12) and uses[9] == 100
 }
+
+test "in pairs and triplets, every item gets turns on both sides" {
+  items = items_of("wren:aaaabc owl:abb jay:cd")
+  usage = each(
+    draw_pairs(items, 90, 0).usage,
+    draw_pairs(items, 0, 180).usage,
+    draw_triplets(items, 90).usage,
+  )
+  expect usage.items.all(uses => uses.examples > 0 and uses.questions > 0)
+}
+
+test "a small source gives its share of the anchors" {
+  items = items_of(each("wren:aaaabc owl:abb jay:cd", "wren:aaaab owl:cdd jay:ef"))
+  usage = draw_triplets(items, 3_000, Options { seed: each(0..3) }).usage
+
+  // A third of a triplet's items are anchors.
+  expect usage.items.all(uses => 25 <= 100 * uses.questions / uses.total() <= 41)
+}
