@@ -1,5 +1,6 @@
 import ../episodes {
-  DuplicateId, Exclusion, Options, SearchLimitReached, Shape, SourcesClash, TooFewClasses, draw,
+  DuplicateId, Exclusion, Item, Options, SearchLimitReached, Shape, SourcesClash, TooFewClasses,
+  draw,
 }
 import ./helpers { items_of, labels, trials_with, unrelated_items }
 
@@ -61,6 +62,12 @@ test "a class reaches past its least used sources if other classes hold them all
   expect trials_with("last", trials) == 50
 }
 
+test "a class reaches past any number of sources that other classes hold" {
+  forcing = List.filled_by(9, source => "{source}:p{source}{source}").join(" ")
+  shape = Shape { classes: 10, examples: 1, questions: 2 }
+  expect draw(items_of("{forcing} last:012345678m"), shape, 50).excluded.is_empty()
+}
+
 test "it says so when no choice of classes can share a trial" {
   expect draw(items_of("x:ab y:bc z:ca"), one_each(3), 1) fails SourcesClash { needed: 3 }
 }
@@ -77,6 +84,43 @@ test "a search that gives up says so, and doesn't claim that there's no trial" {
   expect draw(items_of("x:ab y:bc z:ca"), one_each(3), 1, Options {
     search_limit: 1,
   }) fails SearchLimitReached { search_limit: 1, .. }
+}
+
+test "a choice of classes that uses up its hundredth of the limit isn't taken for a clash" {
+  // It takes six dead ends to show that these three clash.
+  items = items_of("lone:d x:ab y:bc z:ca")
+  expect draw(items, one_each(3), 1, Options { search_limit: 501 }) fails SourcesClash { needed: 3 }
+
+  options = Options { search_limit: 500 }
+  expect draw(items, one_each(3), 1, options) fails SearchLimitReached {
+    label: "x" | "y" | "z",
+    search_limit: 500,
+  }
+}
+
+test "the dead ends of many easy choices add up to the limit" {
+  items = items_of(List.filled_by(6, n => "x{n}:ab y{n}:bc z{n}:ca").join(" "))
+  expect draw(items, one_each(13), 1) fails SourcesClash { needed: 13 }
+  expect draw(items, one_each(13), 1, Options { search_limit: 501 }) fails SearchLimitReached { .. }
+}
+
+fn refusal(items: [Item], classes: Int, options: Options = Options {}) -> Text {
+  _ = draw(items, one_each(classes), 1, options) catch e { return "{e}" }
+  "drawn"
+}
+
+test "each failure reads as a sentence" {
+  items = items_of("x:ab y:bc z:ca lone:d")
+  expect refusal(items + [items[4]], 1) == `more than one item has the id "4"`
+  expect refusal(items, 1, Options { confusable: [["x", "w"]] })
+    == `"w" is listed as confusable, but no item has that label`
+  expect refusal(items, 4) == "a trial needs 4 classes, but 3 can be used, with 1 excluded"
+  expect refusal(items, 3) == "no 3 classes can share a trial and keep its sources apart"
+
+  gave_up = refusal(items, 3, Options { search_limit: 7 })
+  expect ["x", "y", "z"].any(label => {
+    gave_up == "no trial with \"{label}\" was found within a search_limit of 7"
+  })
 }
 
 test "the seed decides the trials" {

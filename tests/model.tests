@@ -1,6 +1,8 @@
 // Compares the package with the spec's own words, on collections small enough to try everything.
 import random { Rng }
-import ../episodes { Episode, Item, Options, Shape, SourcesClash, TooFewClasses, draw }
+import ../episodes {
+  Episode, Item, Options, SearchLimitReached, Shape, SourcesClash, TooFewClasses, draw,
+}
 import ./helpers { trials_with }
 import ./recount { Lineup, expect_usage, unfillable }
 
@@ -115,6 +117,31 @@ test "lists of confusable classes don't change what's possible" {
     confusable = List.filled_by(2, _ => rng.sample(labels, rng.below(5)))
     _ = compare_with_model(items, shape, Options { seed, confusable })
   }
+}
+
+test "a search that's cut short never excludes or refuses what's possible" {
+  var rng = random.new(4), outcomes = Map<Text, Int>()
+  shape = Shape { classes: 3, examples: 2, questions: 2 }
+  for seed in 0..600 {
+    items = crowded_items(shape, edit rng)
+    possible =
+      fillable_sets(items, shape).filter(set => set.size >= shape.classes).flat_map(set => set)
+    drawn = draw(items, shape, 12, Options { seed, search_limit: [1, 50, 200][seed % 3] }) catch e {
+      if e is SearchLimitReached(_) {
+        outcomes.increment("gave up")
+      } else {
+        expect possible.is_empty()
+        outcomes.increment("refused")
+      }
+
+      continue
+    }
+
+    expect not drawn.excluded.any(each => possible.has(each.label))
+    outcomes.increment("drawn")
+  }
+
+  expect outcomes.size == 3 and outcomes.all((_, count) => count >= 10)
 }
 
 type Few = Int where 1 <= it <= 3
