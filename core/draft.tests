@@ -33,6 +33,19 @@ test "a class follows the side that another gave to their shared source" {
   expect draft.piles_on(:example) == [[0], [2]] and draft.piles_on(:question) == [[1], [1]]
 }
 
+test "a source's later items wait behind another source's first" {
+  var draft = Draft.new()
+  _ = draft.try_add(request(2, 0, [(0, 2, 0), (1, 2, 0)]))
+  expect draft.piles_on(:example) == [[0, 1]]
+}
+
+test "a due source takes the side that a shared one leaves open" {
+  var draft = Draft.new()
+  _ = draft.try_add(request(1, 1, [(0, 1, 0), (1, 1, 0)]))
+  _ = draft.try_add(request(1, 1, [(0, 1, 0), (2, 1, 0), (3, 1, 5)]))
+  expect draft.piles_on(:example) == [[0], [0]] and draft.piles_on(:question) == [[1], [2]]
+}
+
 test "earlier classes change sides to make room" {
   var draft = Draft.new()
   _ = draft.try_add(request(1, 1, [(0, 1, 0), (1, 1, 0)]))

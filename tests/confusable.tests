@@ -28,6 +28,12 @@ test "classes in a long list are drawn as often as those in a short one" {
   expect usage.classes.all(class => class.trials == 10) and usage.confusable_trials == [10, 30]
 }
 
+test "a list that's too short to fill a trial gets no fewer turns for that" {
+  options = Options { confusable: [["0", "1"], ["2", "3", "4", "5"]], confusable_percent: 100 }
+  expect draw(unrelated_items([2; 100]), one_each(4), 40, options).usage.confusable_trials
+    == [20, 20]
+}
+
 test "a list without two usable classes is passed over" {
   options = Options {
     confusable: [[], ["wren", "wren"], ["wren", "lone"], ["owl", "lone", "jay"]],

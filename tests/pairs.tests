@@ -96,6 +96,34 @@ test "confusable classes make the differing pairs and the negatives" {
   expect draw_triplets(items, 10, options).usage.confusable_trials == [5, 5]
 }
 
+test "the confusable share of differing pairs and triplets is rounded up, and spread evenly" {
+  (percent, expected) = each((0, 0), (1, 1), (25, 5), (33, 7), (100, 20))
+  items = unrelated_items([2; 1_000])
+  options = Options { confusable: [["3", "700"]], confusable_percent: percent }
+  expect draw_pairs(items, 7, 20, options).usage.confusable_trials == [expected]
+
+  var listed = 0
+  for at, triplet in draw_triplets(items, 20, options).trials {
+    labels = [triplet.anchor, triplet.negative].map(each => items[each].label)
+    if labels.sorted() == ["3", "700"] { listed += 1 }
+    expect listed == ((at + 1) * percent).ceil_div(100)
+  }
+}
+
+test "the class that has had fewer questions gives the anchor" (
+  tags: Tags,
+  lists: Lists,
+  seed: Int,
+) {
+  items = items_with(tags)
+  var questions = Map.of(items, item => (item.label, 0))
+  for triplet in draw_triplets(items, 30, options_with(lists, items, seed)).trials {
+    asked = items[triplet.anchor].label
+    expect questions[asked] <= questions[items[triplet.negative].label]
+    questions.increment(asked)
+  }
+}
+
 test "a class with one source is excluded, even as a negative" {
   items = items_of("wren:ab lone:cc")
   expect draw_pairs(items, 3, 0).excluded.map(each => each.reason) == [:one_source]

@@ -43,6 +43,23 @@ test "a class's place in an episode doesn't show that it was chosen first" {
   }
 }
 
+test "any item may be the first question, wherever it's listed and whatever its source" {
+  few = items_of("wren:aaab owl:cd jay:efg")
+  firsts = List.filled_by(200, seed => draw_pairs(few, 1, 0, Options { seed }).trials[0].question)
+  expect Set.of(firsts).size == few.size
+
+  // The large source is nearly always due first, and mustn't always start on the same side.
+  lopsided = items_of("wren:b{"a".repeat(50)}")
+  asked =
+    List.filled_by(200, seed => draw_pairs(lopsided, 1, 0, Options { seed }).trials[0].question)
+  expect 70 <= asked.count(at => at == 0) <= 130
+}
+
+test "a short draw doesn't favor the classes that are listed first" {
+  classes = draw_pairs(unrelated_items([2; 400]), 100, 0).usage.classes
+  expect 35 <= classes[..200].count(class => class.trials > 0) <= 65
+}
+
 test "the items of two sources meet in every combination" {
   trials = draw_pairs(items_of("wren:aaabbb"), 300, 0).trials
   expect Set.of(trials.map(pair => (pair.example, pair.question))).size == 18
