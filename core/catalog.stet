@@ -1,4 +1,5 @@
 // Groups the caller's items by class and source, and says which classes can't be used.
+import ./collection { class_of, fills_both_sides, labels_in, source_sizes, sources_in }
 import ./split
 
 pub type Positive = Int where it >= 1
@@ -24,25 +25,140 @@ DuplicateId is Shown {
   fn text(self) -> Text { "more than one item has the id \"{@id}\"" }
 }
 
+// Whether `numbers` has just these names, each with its position.
+spec fn is_numbering(numbers: Map<Text, Size>, names: [Text]) -> Bool {
+  numbers.size == names.size
+    and every at, entry in numbers.entry_list() { entry.key == names[at] and entry.value == at }
+}
+
+// Whether there's a pile of the right size for each source of the class's `own` items.
+pub spec fn are_piles_of(piles: [Pile], own: [Item], sources: [Text]) -> Bool {
+  piles.size == sources_in(own).size and every at, pile in piles {
+    pile.source < sources.size
+      and sources[pile.source] == sources_in(own)[at]
+      and pile.items.size == source_sizes(own)[at]
+  }
+}
+
+pub spec fn Catalog.describes(self, items: [Item]) -> Bool {
+  @classes.size == labels_in(items).size
+    and is_numbering(@class_by_label, labels_in(items))
+    and @sources == sources_in(items)
+    and every id, class in @classes {
+      class.label == labels_in(items)[id]
+        and are_piles_of(class.piles, class_of(class.label, items), @sources)
+    }
+}
+
 pub fn Catalog.of(items: [Item]) -> Catalog {
+  claim succeeds == items.all_distinct(item => item.id)
+  claim if fails DuplicateId { id } { items.count(item => item.id == id) >= 2 }
+  claim if succeeds { result.describes(items) }
+
   var ids = Set<Str>(), source_by_name = Map<Text, Size>(), class_by_label = Map<Text, Size>()
   var classes = List<Class>(), pile_by_class_and_source = Map<(Size, Size), Size>()
   for at, item in items {
+    spec done = items[..at]
+
+    invariant done.all_distinct(each => each.id)
+    invariant every each in done { ids.has(each.id) }
+    invariant every id in ids {
+      any each in done { each.id == id }
+    }
+
+    invariant is_numbering(source_by_name, sources_in(done))
+    invariant is_numbering(class_by_label, labels_in(done))
+    invariant classes.size == labels_in(done).size
+    invariant every id, each in classes { each.label == labels_in(done)[id] }
+    invariant every each in classes {
+      are_piles_of(each.piles, class_of(each.label, done), sources_in(done))
+    }
+
+    invariant every id, each in classes {
+      every place, p in each.piles { pile_by_class_and_source.get((id, p.source)) == place }
+    }
+
+    invariant every key, place in pile_by_class_and_source {
+      key.0 < classes.size
+        and place < classes[key.0].piles.size
+        and classes[key.0].piles[place].source == key.1
+    }
+
     // An item that's listed twice could be its own example.
     if not ids.add(item.id) { fail DuplicateId { id: item.id } }
+
+    proof {
+      prove items[..at + 1] == items[..at] + [item]
+      collection.one_more_item(items[..at], item)
+    }
 
     source = source_by_name.get_or_insert(item.source, source_by_name.size)
     class = class_by_label.get_or_insert(item.label, classes.size)
     if class == classes.size { classes.push(Class { label: item.label, piles: [] }) }
 
+    spec before = classes
+    prove are_piles_of(
+      before[class].piles,
+      class_of(item.label, items[..at]),
+      sources_in(items[..at + 1]),
+    )
+    prove every id, each in before {
+      id == class
+        or (each.label != item.label
+          and class_of(each.label, items[..at + 1]) == class_of(each.label, items[..at]))
+    }
+
+    prove every id, each in before {
+      id == class
+        or are_piles_of(
+          each.piles,
+          class_of(each.label, items[..at + 1]),
+          sources_in(items[..at + 1]),
+        )
+    }
+
     edit piles = classes[class].piles
     pile = pile_by_class_and_source.get_or_insert((class, source), piles.size)
     if pile == piles.size { piles.push(Pile { source, items: [] }) }
     piles[pile].items.push(at)
+    proof one_more_in_pile(
+      before[class].piles,
+      piles,
+      pile,
+      class_of(item.label, items[..at]),
+      item,
+      sources_in(items[..at + 1]),
+    )
+    prove class_of(item.label, items[..at + 1]) == class_of(item.label, items[..at]) + [item]
   }
 
   count_shared_sources(edit classes, source_by_name.size)
   Catalog { classes, class_by_label, sources: source_by_name.keys() }
+}
+
+proof fn one_more_in_pile(
+  before: [Pile],
+  after: [Pile],
+  pile: Int,
+  own: [Item],
+  item: Item,
+  sources: [Text],
+) {
+  require are_piles_of(before, own, sources)
+  require 0 <= pile <= before.size, after.size == max(before.size, pile + 1)
+  require after[pile].source < sources.size, sources[after[pile].source] == item.source
+  require every at, each in before {
+    after[at].source == each.source and after[at].items.size == each.items.size + Int(at == pile)
+  }
+
+  require if pile == before.size {
+    after[pile].items.size == 1 and every each in before { sources[each.source] != item.source }
+  }
+
+  claim are_piles_of(after, own + [item], sources)
+
+  collection.one_more_item(own, item)
+  collection.one_more_size(own, item)
 }
 
 fn count_shared_sources(edit classes: [Class], source_count: Size) {

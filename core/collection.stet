@@ -1,0 +1,75 @@
+// The words in which claims describe the caller's items. They never run, and use nothing that the
+// package works out, so a slip in its index can't change what a claim means.
+import ./catalog { Item }
+import ./split
+
+// The different names, in the order in which they first appear.
+pub spec fn distinct(names: [Text]) -> [Text] {
+  claim every name in names { result.has(name) }
+  claim every name in result { names.has(name) }
+  claim result.all_distinct(name => name)
+
+  last = names.last() else return []
+  earlier = distinct(names[..names.size - 1])
+  if earlier.has(last) { earlier } else { earlier + [last] }
+}
+
+pub spec fn labels_in(items: [Item]) -> [Text] { distinct(items.map(item => item.label)) }
+
+pub spec fn sources_in(items: [Item]) -> [Text] { distinct(items.map(item => item.source)) }
+
+pub spec fn class_of(label: Str, items: [Item]) -> [Item] {
+  items.filter(item => item.label == label)
+}
+
+// The number of items from each source.
+pub spec fn source_sizes(items: [Item]) -> [Int] {
+  sources_in(items).map(source => items.count(item => item.source == source))
+}
+
+// Whether some division of a class's sources gives both sides enough items.
+pub spec fn fills_both_sides(class: [Item], examples: Int, questions: Int) -> Bool {
+  split.can_be_divided(source_sizes(class), examples, questions)
+}
+
+pub proof fn one_more_item(items: [Item], item: Item) {
+  claim labels_in(items + [item])
+    == if labels_in(items).has(item.label) {
+      labels_in(items)
+    } else {
+      labels_in(items) + [item.label]
+    }
+
+  claim sources_in(items + [item])
+    == if sources_in(items).has(item.source) {
+      sources_in(items)
+    } else {
+      sources_in(items) + [item.source]
+    }
+}
+
+pub proof fn one_more_size(items: [Item], item: Item) {
+  claim every at, source in sources_in(items) {
+    if source == item.source {
+      source_sizes(items + [item])
+        == source_sizes(items).with_item_at(at, source_sizes(items)[at] + 1)
+    }
+  }
+
+  claim if not sources_in(items).has(item.source) {
+    source_sizes(items + [item]) == source_sizes(items) + [1]
+  }
+
+  one_more_item(items, item)
+}
+
+pub proof fn sizes_add_up(items: [Item]) {
+  claim source_sizes(items).sum() == items.size
+
+  if items.last() is some(last) {
+    earlier = items[..items.size - 1]
+    sizes_add_up(earlier)
+    one_more_size(earlier, last)
+    prove items == earlier + [last]
+  }
+}
