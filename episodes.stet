@@ -8,7 +8,7 @@
 
 pub module
 
-import ./core/catalog { Catalog }
+import ./core/catalog { Catalog, are_exclusions_of }
 import ./core/confusable
 import ./core/sampler { Sampler }
 import ./core/sides { Quota }
@@ -55,6 +55,10 @@ pub fn draw(
     every episode in result.trials { episode.is_sound(items, shape) }
   }
 
+  claim if succeeds {
+    are_exclusions_of(result.excluded, items, shape.examples, shape.questions)
+  }
+
   var sampler = Sampler.new(Catalog.of(items), shape.examples, shape.questions, options)
   var trials = List<Episode>()
   for _ in 0..count {
@@ -79,6 +83,8 @@ pub fn draw_pairs(
   claim if succeeds {
     every pair in result.trials { pair.is_sound(items) }
   }
+
+  claim if succeeds { are_exclusions_of(result.excluded, items, 1, 1) }
 
   var sampler = Sampler.new(Catalog.of(items), 1, 1, options)
 
@@ -116,6 +122,8 @@ pub fn draw_triplets(items: [Item], count: Size, options: Options = Options {}) 
   claim if succeeds {
     every triplet in result.trials { triplet.is_sound(items) }
   }
+
+  claim if succeeds { are_exclusions_of(result.excluded, items, 1, 1) }
 
   var sampler = Sampler.new(Catalog.of(items), 1, 1, options)
   var episodes = List<Episode>(), trials = List<Triplet>()

@@ -17,7 +17,18 @@ pub data Pile { source: Size, items: List<Size> }
 pub data Class { label: Text, piles: List<Pile>, shared_sources: Size = 0 }
 
 // Classes and sources are numbered in the order in which they first appear.
-pub data Catalog { classes: List<Class>, class_by_label: Map<Text, Size>, sources: List<Text> }
+pub type Catalog {
+  pub readonly classes: List<Class>,
+  pub readonly class_by_label: Map<Text, Size>,
+  pub readonly sources: List<Text>,
+  pub readonly items: ProofOnly<List<Item>>,
+}
+  claim @classes.map(class => class.label) == labels_in(@items)
+  claim is_numbering(@class_by_label, labels_in(@items))
+  claim @sources == sources_in(@items)
+  claim every class in @classes {
+    are_piles_of(class.piles, class_of(class.label, @items), @sources)
+  }
 
 pub data DuplicateId { id: Text }
 
@@ -32,7 +43,7 @@ spec fn is_numbering(numbers: Map<Text, Size>, names: [Text]) -> Bool {
 }
 
 // Whether there's a pile of the right size for each source of the class's `own` items.
-pub spec fn are_piles_of(piles: [Pile], own: [Item], sources: [Text]) -> Bool {
+spec fn are_piles_of(piles: [Pile], own: [Item], sources: [Text]) -> Bool {
   piles.size == sources_in(own).size and every at, pile in piles {
     pile.source < sources.size
       and sources[pile.source] == sources_in(own)[at]
@@ -40,20 +51,10 @@ pub spec fn are_piles_of(piles: [Pile], own: [Item], sources: [Text]) -> Bool {
   }
 }
 
-pub spec fn Catalog.describes(self, items: [Item]) -> Bool {
-  @classes.size == labels_in(items).size
-    and is_numbering(@class_by_label, labels_in(items))
-    and @sources == sources_in(items)
-    and every id, class in @classes {
-      class.label == labels_in(items)[id]
-        and are_piles_of(class.piles, class_of(class.label, items), @sources)
-    }
-}
-
 pub fn Catalog.of(items: [Item]) -> Catalog {
   claim succeeds == items.all_distinct(item => item.id)
   claim if fails DuplicateId { id } { items.count(item => item.id == id) >= 2 }
-  claim if succeeds { result.describes(items) }
+  claim if succeeds { result.items == items }
 
   var ids = Set<Str>(), source_by_name = Map<Text, Size>(), class_by_label = Map<Text, Size>()
   var classes = List<Class>(), pile_by_class_and_source = Map<(Size, Size), Size>()
@@ -133,32 +134,7 @@ pub fn Catalog.of(items: [Item]) -> Catalog {
   }
 
   count_shared_sources(edit classes, source_by_name.size)
-  Catalog { classes, class_by_label, sources: source_by_name.keys() }
-}
-
-proof fn one_more_in_pile(
-  before: [Pile],
-  after: [Pile],
-  pile: Int,
-  own: [Item],
-  item: Item,
-  sources: [Text],
-) {
-  require are_piles_of(before, own, sources)
-  require 0 <= pile <= before.size, after.size == max(before.size, pile + 1)
-  require after[pile].source < sources.size, sources[after[pile].source] == item.source
-  require every at, each in before {
-    after[at].source == each.source and after[at].items.size == each.items.size + Int(at == pile)
-  }
-
-  require if pile == before.size {
-    after[pile].items.size == 1 and every each in before { sources[each.source] != item.source }
-  }
-
-  claim are_piles_of(after, own + [item], sources)
-
-  collection.one_more_item(own, item)
-  collection.one_more_size(own, item)
+  Catalog { classes, class_by_label, sources: source_by_name.keys(), items: proof_only(items) }
 }
 
 fn count_shared_sources(edit classes: [Class], source_count: Size) {
@@ -185,8 +161,8 @@ pub table Reason      | explanation: Str {
 // Says why a class can't be used, or returns none if it can.
 pub fn reason_to_exclude(sizes: [Size], examples: Positive, questions: Positive) -> Reason? {
   claim (result is none) == split.can_be_divided(sizes, examples, questions)
-  claim if result == :too_few_items { sizes.sum() < examples + questions }
-  claim if result == :one_source { sizes.size == 1 }
+  claim (result == :too_few_items) == (sizes.sum() < examples + questions)
+  claim (result == :one_source) == (sizes.sum() >= examples + questions and sizes.size == 1)
 
   proof split.needs_enough(sizes, examples, questions)
   total = sizes.sum(size => Int(size))
@@ -204,6 +180,38 @@ Exclusion is Shown {
   }
 }
 
+// Whether its counts are those of its class, and its reason is the first that applies. Of
+// `fits_no_trial`, this says only that the class could fill both sides alone.
+pub spec fn Exclusion.is_true_of(self, items: [Item], examples: Int, questions: Int) -> Bool {
+  opaque
+  own = class_of(@label, items)
+  has_enough = own.size >= examples + questions
+  labels_in(items).has(@label)
+    and @items == own.size
+    and @sources == sources_in(own).size
+    and (@reason == :fits_no_trial) == fills_both_sides(own, examples, questions)
+    and (@reason == :too_few_items) == (not has_enough)
+    and (@reason == :one_source) == (has_enough and @sources == 1)
+}
+
+pub spec fn is_listed(label: Str, excluded: [Exclusion]) -> Bool {
+  any exclusion in excluded { exclusion.label == label }
+}
+
+// Every class that can't fill both sides is listed, none is listed twice, and each entry is true.
+pub spec fn are_exclusions_of(
+  excluded: [Exclusion],
+  items: [Item],
+  examples: Int,
+  questions: Int,
+) -> Bool {
+  (every label in labels_in(items) {
+    fills_both_sides(class_of(label, items), examples, questions) or is_listed(label, excluded)
+  })
+    and excluded.all_distinct(exclusion => exclusion.label)
+    and every exclusion in excluded { exclusion.is_true_of(items, examples, questions) }
+}
+
 pub fn Class.exclusion(self, reason: Reason) -> Exclusion {
   Exclusion {
     label: @label,
@@ -213,6 +221,76 @@ pub fn Class.exclusion(self, reason: Reason) -> Exclusion {
   }
 }
 
-pub fn Class.exclusion_for(self, examples: Positive, questions: Positive) -> Exclusion? {
-  @exclusion(try reason_to_exclude(@sizes(), examples, questions))
+pub fn Catalog.exclusion_for(
+  self,
+  id: Size,
+  examples: Positive,
+  questions: Positive,
+) -> Exclusion? {
+  require id < @classes.size
+  spec label = @classes[id].label
+  claim (result is none) == fills_both_sides(class_of(label, @items), examples, questions)
+  claim if result is some(exclusion) {
+    exclusion.label == label
+      and exclusion.is_true_of(@items, examples, questions)
+      and exclusion.reason != :fits_no_trial
+  }
+
+  proof counts_class(self, id)
+  class = @classes[id]
+  class.exclusion(try reason_to_exclude(class.sizes(), examples, questions))
+}
+
+// For a class that the search has found to fit no trial.
+pub fn Catalog.misfit(self, id: Size) -> Exclusion {
+  require id < @classes.size
+  claim result.label == @classes[id].label
+  claim every examples: Positive {
+    every questions: Positive {
+      if fills_both_sides(class_of(result.label, @items), examples, questions) {
+        result.is_true_of(@items, examples, questions)
+      }
+    }
+  } by {
+    split.needs_enough(source_sizes(class_of(result.label, @items)), examples, questions)
+  }
+
+  proof counts_class(self, id)
+  @classes[id].exclusion(:fits_no_trial)
+}
+
+proof fn counts_class(catalog: Catalog, id: Int) {
+  require 0 <= id < catalog.classes.size
+
+  piles = catalog.classes[id].piles
+  own = class_of(catalog.classes[id].label, catalog.items)
+  claim piles.map(pile => pile.items.size) == source_sizes(own)
+  claim piles.sum(pile => pile.items.size) == own.size and source_sizes(own).sum() == own.size
+
+  collection.sizes_add_up(own)
+}
+
+proof fn one_more_in_pile(
+  before: [Pile],
+  after: [Pile],
+  pile: Int,
+  own: [Item],
+  item: Item,
+  sources: [Text],
+) {
+  require are_piles_of(before, own, sources)
+  require 0 <= pile <= before.size, after.size == max(before.size, pile + 1)
+  require after[pile].source < sources.size, sources[after[pile].source] == item.source
+  require every at, each in before {
+    after[at].source == each.source and after[at].items.size == each.items.size + Int(at == pile)
+  }
+
+  require if pile == before.size {
+    after[pile].items.size == 1 and every each in before { sources[each.source] != item.source }
+  }
+
+  claim are_piles_of(after, own + [item], sources)
+
+  collection.one_more_item(own, item)
+  collection.one_more_size(own, item)
 }

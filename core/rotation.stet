@@ -1,6 +1,6 @@
 // Hands out turns so that whatever has been used least goes next, with ties settled at random.
 import random { Rng }
-import sorted { SortedSet }
+import sorted { SortedMap }
 
 // How finely turns are ordered within one round.
 const ticks_per_round = 1 << 24
@@ -14,14 +14,32 @@ pub fn Member.due(self, ahead: Size = 0) -> Int {
   ((@turns + ahead) * ticks_per_round + @jitter) / @size
 }
 
-pub type Rotation { members: List<Member>, queue: SortedSet<(Int, Size)> }
+// The queue is a SortedMap since a SortedSet has no claims.
+pub type Rotation { members: List<Member>, queue: SortedMap<(Int, Size), ()> }
+  claim @queue.is_valid()
+  // No member is in the queue twice.
+  claim every a in @queue.entries() {
+    every b in @queue.entries() { a.key.1 != b.key.1 or a.key == b.key }
+  }
+
+// Whether this is a member that hasn't been retired.
+pub spec fn Rotation.is_active(self, id: Int) -> Bool {
+  opaque
+  any entry in @queue.entries() { entry.key.1 == id }
+}
 
 // The members' ids are their positions in `sizes`.
 pub fn Rotation.new(sizes: [Size], edit rng: Rng) -> Rotation {
-  var rotation = Rotation { members: [], queue: SortedSet.new() }
+  claim result.size() == sizes.size
+  claim every id: Size { result.is_active(id) == (id < sizes.size) }
+
+  var rotation = Rotation { members: [], queue: SortedMap.new() }
   for id, size in sizes {
+    invariant rotation.size() == id
+    invariant every other: Size { rotation.is_active(other) == (other < id) }
+
     member = Member { id, size, turns: 0, jitter: rng.below(ticks_per_round) }
-    _ = rotation.queue.add((member.due(), id))
+    _ = rotation.queue.put((member.due(), id), ())
     rotation.members.push(member)
   }
 
@@ -29,14 +47,14 @@ pub fn Rotation.new(sizes: [Size], edit rng: Rng) -> Rotation {
 }
 
 // The number of members that haven't been retired.
-pub fn Rotation.size(self) -> Size { @queue.size() }
+pub fn Rotation.size(self) -> Size { @queue.size }
 
 // Returns the `count` members that are due soonest, in order, or all of them if there are fewer.
 pub fn Rotation.first(self, count: Size) -> List<Member> {
   var first = List<Member>()
-  for (_, id) in @queue.iter() {
+  for entry in @queue.iter() {
     if first.size == count { break }
-    first.push(@members[id])
+    first.push(@members[entry.key.1])
   }
 
   first
@@ -45,15 +63,23 @@ pub fn Rotation.first(self, count: Size) -> List<Member> {
 pub fn Rotation.has(self, id: Size) -> Bool { @queue.has((@members[id].due(), id)) }
 
 pub fn Rotation.advance(edit self, id: Size, turns: Size, edit rng: Rng) {
+  claim @size() == (old self).size()
+  claim every other: Size { @is_active(other) == (old self).is_active(other) }
+
   @retire(id)
   edit member = @members[id]
   member.turns += turns
   member.jitter = rng.below(ticks_per_round)
-  _ = @queue.add((member.due(), id))
+  _ = @queue.put((member.due(), id), ())
 }
 
 pub fn Rotation.retire(edit self, id: Size) {
-  if not @queue.remove((@members[id].due(), id)) { panic("a retired member has no turns") }
+  claim (old self).is_active(id) and @size() == (old self).size() - 1
+  claim every other: Size {
+    @is_active(other) == (other != id and (old self).is_active(other))
+  }
+
+  if @queue.remove((@members[id].due(), id)) is none { panic("a retired member has no turns") }
 }
 
 // Deals items as from a deck of cards, which is shuffled again when it runs out.

@@ -1,6 +1,7 @@
 // Chooses the classes for each trial, starting with those that have been used least.
 import random { Rng }
-import ./catalog { Catalog, Exclusion, Positive }
+import ./catalog { Catalog, Exclusion, Positive, are_exclusions_of, is_listed }
+import ./collection { class_of, fills_both_sides, labels_in }
 import ./confusable { Confusable, Percent }
 import ./draft { Draft }
 import ./rotation { Rotation }
@@ -50,7 +51,9 @@ SearchLimitReached is Shown {
 }
 
 pub type Sampler {
-  catalog: Catalog,
+  pub readonly catalog: Catalog,
+  pub readonly examples: ProofOnly<Positive>,
+  pub readonly questions: ProofOnly<Positive>,
   pub readonly excluded: List<Exclusion>,
   confusable: Confusable,
   stocks: List<Stock>,
@@ -58,6 +61,15 @@ pub type Sampler {
   search_limit: Positive,
   rng: Rng,
 }
+  claim are_exclusions_of(@excluded, @catalog.items, @examples, @questions)
+  claim every id, class in @catalog.classes {
+    @classes.is_active(id) != is_listed(class.label, @excluded)
+  }
+  claim every method {
+    identical(@catalog, old @catalog)
+      and @examples == old @examples
+      and @questions == old @questions
+  }
 
 // Excludes the classes that can't give this many examples and questions.
 pub fn Sampler.new(
@@ -66,11 +78,33 @@ pub fn Sampler.new(
   questions: Positive,
   options: Options,
 ) -> Sampler {
+  claim if succeeds {
+    result.catalog.items == catalog.items
+      and result.examples == examples
+      and result.questions == questions
+  }
+
   var rng = random.new(options.seed), excluded = List<Exclusion>(), stocks = List<Stock>()
   var classes = Rotation.new(List.filled(catalog.classes.size, Size(1)), edit rng)
   for id, class in catalog.classes {
+    spec done = labels_in(catalog.items)[..id]
+
+    invariant excluded.all_distinct(each => each.label)
+    invariant every each in excluded {
+      done.has(each.label) and each.is_true_of(catalog.items, examples, questions)
+    }
+
+    invariant every label in done {
+      fills_both_sides(class_of(label, catalog.items), examples, questions)
+        or is_listed(label, excluded)
+    }
+
+    invariant every at, each in catalog.classes {
+      classes.is_active(at) != is_listed(each.label, excluded)
+    }
+
     stocks.push(Stock.new(id, class, edit rng))
-    if class.exclusion_for(examples, questions) is some(exclusion) {
+    if catalog.exclusion_for(id, examples, questions) is some(exclusion) {
       excluded.push(exclusion)
       classes.retire(id)
     }
@@ -80,6 +114,8 @@ pub fn Sampler.new(
     Confusable.new(options.confusable, options.confusable_percent, catalog, classes, edit rng)
   Sampler {
     catalog,
+    examples: proof_only(examples),
+    questions: proof_only(questions),
     excluded,
     confusable,
     stocks,
@@ -104,7 +140,7 @@ pub fn Sampler.episode(edit self, shape: Shape) -> Episode {
     }
 
     first = @candidates(list, 1)[0]
-    @excluded.push(@catalog.classes[first].exclusion(:fits_no_trial))
+    @excluded.push(@catalog.misfit(first))
     @classes.retire(first)
     @confusable.retire(first)
   }
