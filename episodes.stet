@@ -9,6 +9,7 @@
 pub module
 
 import ./core/catalog { Catalog, are_exclusions_of }
+import ./core/collection { has_different_ids, has_every_label, usable_classes }
 import ./core/confusable
 import ./core/sampler { Sampler }
 import ./core/sides { Quota }
@@ -42,6 +43,10 @@ pub type SearchLimitReached = sampler.SearchLimitReached
 
 pub data Drawn<Trial> { trials: List<Trial>, excluded: List<Exclusion>, usage: Usage }
 
+pub spec fn is_well_formed(items: [Item], options: Options) -> Bool {
+  has_different_ids(items) and has_every_label(items, options.confusable)
+}
+
 // Draws `count` episodes. With a count of 0 it only says which classes can't fill both sides.
 pub fn draw(
   items: [Item],
@@ -59,9 +64,28 @@ pub fn draw(
     are_exclusions_of(result.excluded, items, shape.examples, shape.questions)
   }
 
+  spec usable = usable_classes(items, shape.examples, shape.questions)
+  claim (fails DuplicateId) == (not has_different_ids(items))
+  claim (fails UnknownLabel)
+    == (has_different_ids(items) and not has_every_label(items, options.confusable))
+  claim (fails TooFewClasses)
+    == (is_well_formed(items, options) and count > 0 and usable < shape.classes)
+  claim if fails TooFewClasses(few) {
+    few.is_true_of(items, shape.classes, shape.examples, shape.questions)
+  }
+
+  claim if is_well_formed(items, options) and count == 0 { succeeds }
+
   var sampler = Sampler.new(Catalog.of(items), shape.examples, shape.questions, options)
   var trials = List<Episode>()
-  for _ in 0..count {
+  spec fresh = sampler
+  for done in 0..count {
+    invariant if done == 0 {
+      identical(sampler, fresh)
+    } else {
+      usable >= shape.classes and sampler.usable() >= shape.classes
+    }
+
     episode = sampler.episode(shape)
     if not episode.passes_check(items, shape) { panic("an episode broke the rules") }
     trials.push(episode)
@@ -85,8 +109,21 @@ pub fn draw_pairs(
   }
 
   claim if succeeds { are_exclusions_of(result.excluded, items, 1, 1) }
+  claim if succeeds { result.excluded.all(each => each.reason != :fits_no_trial) }
+
+  // These are its only failures, so it refuses no other request.
+  spec needed = if differing > 0 { 2 } else { min(matching, 1) }
+  claim (fails DuplicateId) == (not has_different_ids(items))
+  claim (fails UnknownLabel)
+    == (has_different_ids(items) and not has_every_label(items, options.confusable))
+  claim (fails TooFewClasses)
+    == (is_well_formed(items, options) and usable_classes(items, 1, 1) < needed)
+  claim if fails TooFewClasses(few) { few.is_true_of(items, needed, 1, 1) }
 
   var sampler = Sampler.new(Catalog.of(items), 1, 1, options)
+
+  // Otherwise a matching pair could fail first, and say that one class would do.
+  if differing > 0 { sampler.need_classes(2) }
 
   // Each kind has a run of its own, so that each goes round all the classes.
   var episodes = List<Episode>()
@@ -124,6 +161,15 @@ pub fn draw_triplets(items: [Item], count: Size, options: Options = Options {}) 
   }
 
   claim if succeeds { are_exclusions_of(result.excluded, items, 1, 1) }
+  claim if succeeds { result.excluded.all(each => each.reason != :fits_no_trial) }
+
+  // These are its only failures, so it refuses no other request.
+  claim (fails DuplicateId) == (not has_different_ids(items))
+  claim (fails UnknownLabel)
+    == (has_different_ids(items) and not has_every_label(items, options.confusable))
+  claim (fails TooFewClasses)
+    == (is_well_formed(items, options) and count > 0 and usable_classes(items, 1, 1) < 2)
+  claim if fails TooFewClasses(few) { few.is_true_of(items, 2, 1, 1) }
 
   var sampler = Sampler.new(Catalog.of(items), 1, 1, options)
   var episodes = List<Episode>(), trials = List<Triplet>()

@@ -52,7 +52,7 @@ spec fn are_piles_of(piles: [Pile], own: [Item], sources: [Text]) -> Bool {
 }
 
 pub fn Catalog.of(items: [Item]) -> Catalog {
-  claim succeeds == items.all_distinct(item => item.id)
+  claim succeeds == collection.has_different_ids(items)
   claim if fails DuplicateId { id } { items.count(item => item.id == id) >= 2 }
   claim if succeeds { result.items == items }
 

@@ -32,6 +32,18 @@ pub spec fn fills_both_sides(class: [Item], examples: Int, questions: Int) -> Bo
   split.can_be_divided(source_sizes(class), examples, questions)
 }
 
+pub spec fn usable_classes(items: [Item], examples: Int, questions: Int) -> Int {
+  labels_in(items).count(label => fills_both_sides(class_of(label, items), examples, questions))
+}
+
+pub spec fn has_different_ids(items: [Item]) -> Bool { items.all_distinct(item => item.id) }
+
+pub spec fn has_every_label(items: [Item], lists: [List<Text>]) -> Bool {
+  every list in lists {
+    every label in list { labels_in(items).has(label) }
+  }
+}
+
 pub proof fn one_more_item(items: [Item], item: Item) {
   claim labels_in(items + [item])
     == if labels_in(items).has(item.label) {

@@ -1,6 +1,7 @@
 // Decides which trials are built around a list of easily confused classes, and which list is next.
 import random { Rng }
 import ./catalog { Catalog }
+import ./collection { has_every_label, labels_in }
 import ./rotation { Rotation }
 
 pub type Percent = Int where 0 <= it <= 100
@@ -41,6 +42,11 @@ pub fn Confusable.new(
   usable: Rotation,
   edit rng: Rng,
 ) -> Confusable {
+  claim succeeds == has_every_label(catalog.items, lists)
+  claim if fails UnknownLabel { label } {
+    lists.any(list => list.has(label)) and not labels_in(catalog.items).has(label)
+  }
+
   rosters = lists.map(list => {
     // Ignoring a misspelled label would quietly make the test easier.
     classes = list.map(label => catalog.class_by_label.get(label) else fail UnknownLabel { label })

@@ -1,7 +1,7 @@
 // Chooses the classes for each trial, starting with those that have been used least.
 import random { Rng }
-import ./catalog { Catalog, Exclusion, Positive, are_exclusions_of, is_listed }
-import ./collection { class_of, fills_both_sides, labels_in }
+import ./catalog { Catalog, Exclusion, Item, Positive, are_exclusions_of, is_listed }
+import ./collection { class_of, fills_both_sides, has_every_label, labels_in, usable_classes }
 import ./confusable { Confusable, Percent }
 import ./draft { Draft }
 import ./rotation { Rotation }
@@ -24,6 +24,18 @@ pub data Options {
 
 // Fewer classes can fill both sides than a trial needs.
 pub data TooFewClasses { needed: Int, usable: Size, excluded: List<Exclusion> }
+
+pub spec fn TooFewClasses.is_true_of(
+  self,
+  items: [Item],
+  classes: Int,
+  examples: Int,
+  questions: Int,
+) -> Bool {
+  @needed == classes
+    and @usable == usable_classes(items, examples, questions)
+    and are_exclusions_of(@excluded, items, examples, questions)
+}
 
 // There are enough usable classes, but every choice of them would put a source on both sides.
 pub data SourcesClash { needed: Int }
@@ -78,6 +90,12 @@ pub fn Sampler.new(
   questions: Positive,
   options: Options,
 ) -> Sampler {
+  claim succeeds == has_every_label(catalog.items, options.confusable)
+  claim if succeeds {
+    result.usable() == usable_classes(catalog.items, examples, questions)
+  }
+
+  claim if succeeds { result.excluded.all(each => each.reason != :fits_no_trial) }
   claim if succeeds {
     result.catalog.items == catalog.items
       and result.examples == examples
@@ -89,6 +107,10 @@ pub fn Sampler.new(
   for id, class in catalog.classes {
     spec done = labels_in(catalog.items)[..id]
 
+    invariant classes.size()
+      == catalog.classes.size
+        - id
+        + done.count(label => fills_both_sides(class_of(label, catalog.items), examples, questions))
     invariant excluded.all_distinct(each => each.label)
     invariant every each in excluded {
       done.has(each.label) and each.is_true_of(catalog.items, examples, questions)
@@ -125,13 +147,25 @@ pub fn Sampler.new(
   }
 }
 
+// The number of classes that haven't been excluded.
+pub fn Sampler.usable(self) -> Size { @classes.size() }
+
 // The shape's examples and questions have to be those that the sampler was made for.
 pub fn Sampler.episode(edit self, shape: Shape) -> Episode {
+  claim (fails TooFewClasses) == ((old self).usable() < shape.classes)
+  claim if fails TooFewClasses(few) {
+    few.needed == shape.classes
+      and few.usable == (old self).usable()
+      and few.excluded == old @excluded
+  }
+
+  claim if succeeds { @usable() >= shape.classes }
+
   @need_classes(shape.classes)
   quota = Quota { examples: shape.examples, questions: shape.questions }
   var budget = Budget { dead_ends: @search_limit }
   list = if shape.classes >= 2 { @confusable.next_list() } else { none }
-  while @classes.size() >= shape.classes {
+  while @usable() >= shape.classes {
     if @search(list, shape.classes, quota, edit budget) is some(draft) {
       // Otherwise a class's place would show how much it had been used.
       var episode = @deal(draft, list)
@@ -150,6 +184,9 @@ pub fn Sampler.episode(edit self, shape: Shape) -> Episode {
 
 // Draws one class, with one example and one question. The sampler has to have been made for those.
 pub fn Sampler.single(edit self) -> Episode {
+  claim succeeds == (@usable() >= 1)
+  claim @usable() == (old self).usable() and @excluded == old @excluded
+
   @need_classes(1)
   @deal_without_search([(@candidates(none, 1)[0], Quota { examples: 1, questions: 1 })], none)
 }
@@ -157,6 +194,9 @@ pub fn Sampler.single(edit self) -> Episode {
 // Draws two classes. The first fills `quota`, which has one question and at most one example, and
 // the second gives one example. The sampler has to have been made for one example and one question.
 pub fn Sampler.contrast(edit self, quota: Quota) -> Episode {
+  claim succeeds == (@usable() >= 2)
+  claim @usable() == (old self).usable() and @excluded == old @excluded
+
   @need_classes(2)
   list = @confusable.next_list()
   candidates = @candidates(list, 2)
@@ -190,9 +230,10 @@ fn Sampler.deal_without_search(edit self, quotas: [(Size, Quota)], list: Size?) 
   @deal(draft, list)
 }
 
-fn Sampler.need_classes(self, needed: Int) {
-  usable = @classes.size()
-  if usable < needed { fail TooFewClasses { needed, usable, excluded: @excluded } }
+pub fn Sampler.need_classes(self, needed: Int) {
+  if @usable() < needed {
+    fail TooFewClasses { needed, usable: @usable(), excluded: @excluded }
+  }
 }
 
 // The usable classes in the order in which they should be tried, as far as the first `count` at
@@ -211,7 +252,7 @@ fn Sampler.search(self, list: Size?, needed: Size, quota: Quota, edit budget: Bu
   var draft = Draft.new(), candidates = @candidates(list, needed)
   var chosen = List<Size>(), next = 0, is_certain = true
   while chosen.size < needed {
-    if @classes.size() - next < needed - chosen.size {
+    if @usable() - next < needed - chosen.size {
       if chosen.size == 1 { break }
       next = (chosen.pop() else panic("the first class always fits")) + 1
       draft.remove_last()

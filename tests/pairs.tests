@@ -142,3 +142,10 @@ test "pairs and triplets list the classes that they leave out, even in a draw of
   expect draw_pairs(items, count, count).excluded == excluded
   expect draw_triplets(items, count).excluded == excluded
 }
+
+test "a refusal of pairs says how many classes the whole request needs" {
+  items = items_of("lone:cc")
+  expect draw_pairs(items, 0, 0) succeeds
+  expect draw_pairs(items, 1, 0) fails TooFewClasses { needed: 1, usable: 0, .. }
+  expect draw_pairs(items, 1, 1) fails TooFewClasses { needed: 2, usable: 0, .. }
+}
