@@ -9,7 +9,7 @@
 pub module
 
 import ./core/catalog { Catalog, are_exclusions_of }
-import ./core/collection { has_different_ids, has_every_label, usable_classes }
+import ./core/collection { has_different_ids, has_every_label, has_shared_source, usable_classes }
 import ./core/confusable
 import ./core/sampler { Sampler }
 import ./core/sides { Quota }
@@ -74,7 +74,10 @@ pub fn draw(
     few.is_true_of(items, shape.classes, shape.examples, shape.questions)
   }
 
-  claim if is_well_formed(items, options) and count == 0 { succeeds }
+  // That a reported clash is real is only tested.
+  claim if fails SourcesClash(_) or fails SearchLimitReached(_) {
+    count > 0 and shape.classes >= 2 and has_shared_source(items)
+  }
 
   var sampler = Sampler.new(Catalog.of(items), shape.examples, shape.questions, options)
   var trials = List<Episode>()
@@ -86,7 +89,14 @@ pub fn draw(
       usable >= shape.classes and sampler.usable() >= shape.classes
     }
 
-    episode = sampler.episode(shape)
+    episode = sampler.episode(shape) catch problem {
+      if problem is not TooFewClasses(_) and not shape.could_clash(items) {
+        panic("the search missed an episode")
+      }
+
+      fail problem
+    }
+
     if not episode.passes_check(items, shape) { panic("an episode broke the rules") }
     trials.push(episode)
   }

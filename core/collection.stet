@@ -44,6 +44,12 @@ pub spec fn has_every_label(items: [Item], lists: [List<Text>]) -> Bool {
   }
 }
 
+pub spec fn has_shared_source(items: [Item]) -> Bool {
+  any a in items {
+    any b in items { a.source == b.source and a.label != b.label }
+  }
+}
+
 pub proof fn one_more_item(items: [Item], item: Item) {
   claim labels_in(items + [item])
     == if labels_in(items).has(item.label) {

@@ -1,6 +1,7 @@
 // What a trial is, and the check that each one passes before a caller gets it. The check reads only
 // the caller's own items, so it doesn't depend on how the trial was found.
 import ./catalog { Item, Positive }
+import ./collection { has_shared_source }
 
 // The numbers of examples and questions are for each class.
 pub data Shape { classes: Positive, examples: Positive, questions: Positive }
@@ -106,6 +107,24 @@ fn has_sources_apart(parts: [Part], items: [Item]) -> Bool {
   }
 
   parts.all(part => part.questions.all(at => at < items.size and not shown.has(items[at].source)))
+}
+
+// Usable classes can only fail to make an episode if it has several, and some share a source.
+pub fn Shape.could_clash(self, items: [Item]) -> Bool {
+  claim result == (@classes >= 2 and has_shared_source(items))
+
+  if @classes < 2 { return false }
+  var label_by_source = Map<Str, Str>()
+  for at, item in items {
+    invariant every done in items[..at] { label_by_source.get(done.source) == done.label }
+    invariant every source, label in label_by_source {
+      any done in items[..at] { done.source == source and done.label == label }
+    }
+
+    if label_by_source.get_or_insert(item.source, item.label) != item.label { return true }
+  }
+
+  false
 }
 
 // `is_match` says whether the two items are of the same class.

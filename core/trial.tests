@@ -43,6 +43,12 @@ test "an item that's mislabeled or doesn't exist is caught" {
   expect not passes([wren, owl([4, 5], [8])])
 }
 
+test "a clash takes two classes, and a source that both have" {
+  expect shape.could_clash(items[..5])
+  expect not shape.could_clash(items[..3] + items[4..7])
+  expect not Shape { ..shape, classes: 1 }.could_clash(items)
+}
+
 test "a pair has to keep its sources apart, and be right about whether it matches" {
   expect Pair { example: 0, question: 2, is_match: true }.passes_check(items)
   expect not Pair { example: 0, question: 2, is_match: false }.passes_check(items)
