@@ -64,6 +64,8 @@ pub fn draw(
     are_exclusions_of(result.excluded, items, shape.examples, shape.questions)
   }
 
+  claim if succeeds { result.usage.adds_up(items, result.excluded) }
+
   spec usable = usable_classes(items, shape.examples, shape.questions)
   claim (fails DuplicateId) == (not has_different_ids(items))
   claim (fails UnknownLabel)
@@ -120,6 +122,7 @@ pub fn draw_pairs(
 
   claim if succeeds { are_exclusions_of(result.excluded, items, 1, 1) }
   claim if succeeds { result.excluded.all(each => each.reason != :fits_no_trial) }
+  claim if succeeds { result.usage.adds_up(items, result.excluded) }
 
   // These are its only failures, so it refuses no other request.
   spec needed = if differing > 0 { 2 } else { min(matching, 1) }
@@ -172,6 +175,7 @@ pub fn draw_triplets(items: [Item], count: Size, options: Options = Options {}) 
 
   claim if succeeds { are_exclusions_of(result.excluded, items, 1, 1) }
   claim if succeeds { result.excluded.all(each => each.reason != :fits_no_trial) }
+  claim if succeeds { result.usage.adds_up(items, result.excluded) }
 
   // These are its only failures, so it refuses no other request.
   claim (fails DuplicateId) == (not has_different_ids(items))

@@ -16,16 +16,21 @@ pub data Pile { source: Size, items: List<Size> }
 // `shared_sources` counts its sources that another class has too.
 pub data Class { label: Text, piles: List<Pile>, shared_sources: Size = 0 }
 
+// The numbers of an item's class and source.
+pub data Place { class: Size, source: Size }
+
 // Classes and sources are numbered in the order in which they first appear.
 pub type Catalog {
   pub readonly classes: List<Class>,
   pub readonly class_by_label: Map<Text, Size>,
   pub readonly sources: List<Text>,
+  pub readonly places: List<Place>,  // For each item.
   pub readonly items: ProofOnly<List<Item>>,
 }
   claim @classes.map(class => class.label) == labels_in(@items)
   claim is_numbering(@class_by_label, labels_in(@items))
   claim @sources == sources_in(@items)
+  claim are_places_of(@places, @items)
   claim every class in @classes {
     are_piles_of(class.piles, class_of(class.label, @items), @sources)
   }
@@ -40,6 +45,13 @@ DuplicateId is Shown {
 spec fn is_numbering(numbers: Map<Text, Size>, names: [Text]) -> Bool {
   numbers.size == names.size
     and every at, entry in numbers.entry_list() { entry.key == names[at] and entry.value == at }
+}
+
+spec fn are_places_of(places: [Place], items: [Item]) -> Bool {
+  places.size == items.size and every at, place in places {
+    labels_in(items).get(place.class) == items[at].label
+      and sources_in(items).get(place.source) == items[at].source
+  }
 }
 
 // Whether there's a pile of the right size for each source of the class's `own` items.
@@ -58,6 +70,7 @@ pub fn Catalog.of(items: [Item]) -> Catalog {
 
   var ids = Set<Str>(), source_by_name = Map<Text, Size>(), class_by_label = Map<Text, Size>()
   var classes = List<Class>(), pile_by_class_and_source = Map<(Size, Size), Size>()
+  var places = List<Place>()
   for at, item in items {
     spec done = items[..at]
 
@@ -69,6 +82,7 @@ pub fn Catalog.of(items: [Item]) -> Catalog {
 
     invariant is_numbering(source_by_name, sources_in(done))
     invariant is_numbering(class_by_label, labels_in(done))
+    invariant are_places_of(places, done)
     invariant classes.size == labels_in(done).size
     invariant every id, each in classes { each.label == labels_in(done)[id] }
     invariant every each in classes {
@@ -76,13 +90,13 @@ pub fn Catalog.of(items: [Item]) -> Catalog {
     }
 
     invariant every id, each in classes {
-      every place, p in each.piles { pile_by_class_and_source.get((id, p.source)) == place }
+      every index, pile in each.piles { pile_by_class_and_source.get((id, pile.source)) == index }
     }
 
-    invariant every key, place in pile_by_class_and_source {
+    invariant every key, index in pile_by_class_and_source {
       key.0 < classes.size
-        and place < classes[key.0].piles.size
-        and classes[key.0].piles[place].source == key.1
+        and index < classes[key.0].piles.size
+        and classes[key.0].piles[index].source == key.1
     }
 
     // An item that's listed twice could be its own example.
@@ -96,6 +110,7 @@ pub fn Catalog.of(items: [Item]) -> Catalog {
     source = source_by_name.get_or_insert(item.source, source_by_name.size)
     class = class_by_label.get_or_insert(item.label, classes.size)
     if class == classes.size { classes.push(Class { label: item.label, piles: [] }) }
+    places.push(Place { class, source })
 
     spec before = classes
     prove are_piles_of(
@@ -134,7 +149,13 @@ pub fn Catalog.of(items: [Item]) -> Catalog {
   }
 
   count_shared_sources(edit classes, source_by_name.size)
-  Catalog { classes, class_by_label, sources: source_by_name.keys(), items: proof_only(items) }
+  Catalog {
+    classes,
+    class_by_label,
+    sources: source_by_name.keys(),
+    places,
+    items: proof_only(items),
+  }
 }
 
 fn count_shared_sources(edit classes: [Class], source_count: Size) {
