@@ -64,6 +64,11 @@ pub fn draw(
     are_exclusions_of(result.excluded, items, shape.examples, shape.questions)
   }
 
+  claim if succeeds {
+    every episode in result.trials { episode.leaves_out(result.excluded) }
+  }
+
+  claim if succeeds { result.usage.counts(result.trials, options.confusable) }
   claim if succeeds { result.usage.adds_up(items, result.excluded) }
 
   spec usable = usable_classes(items, shape.examples, shape.questions)
@@ -103,7 +108,8 @@ pub fn draw(
     trials.push(episode)
   }
 
-  Drawn { usage: sampler.usage(trials), trials, excluded: sampler.excluded }
+  record = usage.record(trials, sampler.catalog, sampler.excluded, options.confusable)
+  Drawn { trials, excluded: sampler.excluded, usage: record }
 }
 
 // Draws pairs of an example and a question, in a random order. `matching` of them have one class,
@@ -122,6 +128,14 @@ pub fn draw_pairs(
 
   claim if succeeds { are_exclusions_of(result.excluded, items, 1, 1) }
   claim if succeeds { result.excluded.all(each => each.reason != :fits_no_trial) }
+  claim if succeeds {
+    every pair in result.trials { pair.episode(items).leaves_out(result.excluded) }
+  }
+
+  claim if succeeds {
+    result.usage.counts(result.trials.map(pair => pair.episode(items)), options.confusable)
+  }
+
   claim if succeeds { result.usage.adds_up(items, result.excluded) }
 
   // These are its only failures, so it refuses no other request.
@@ -147,22 +161,13 @@ pub fn draw_pairs(
 
   sampler.shuffle(edit episodes)
 
-  trials = episodes.map(episode => match episode.classes {
-    [only] => Pair { example: only.examples[0], question: only.questions[0], is_match: true }
-    [asked, other] => Pair {
-      example: other.examples[0],
-      question: asked.questions[0],
-      is_match: false,
-    }
-    else => panic("a pair has one class or two")
-  })
+  trials =
+    episodes.map(episode => trial.Pair.of(episode, items) else panic("a pair broke the rules"))
+  if trials.count(pair => pair.is_match) != matching { panic("the wrong number of pairs match") }
+  prove trials.map(pair => pair.episode(items)) == episodes
 
-  if trials.count(pair => pair.is_match) != matching
-      or not trials.all(pair => pair.passes_check(items)) {
-    panic("the pairs broke the rules")
-  }
-
-  Drawn { trials, excluded: sampler.excluded, usage: sampler.usage(episodes) }
+  record = usage.record(episodes, sampler.catalog, sampler.excluded, options.confusable)
+  Drawn { trials, excluded: sampler.excluded, usage: record }
 }
 
 // Draws `count` triplets.
@@ -175,6 +180,14 @@ pub fn draw_triplets(items: [Item], count: Size, options: Options = Options {}) 
 
   claim if succeeds { are_exclusions_of(result.excluded, items, 1, 1) }
   claim if succeeds { result.excluded.all(each => each.reason != :fits_no_trial) }
+  claim if succeeds {
+    every triplet in result.trials { triplet.episode(items).leaves_out(result.excluded) }
+  }
+
+  claim if succeeds {
+    result.usage.counts(result.trials.map(triplet => triplet.episode(items)), options.confusable)
+  }
+
   claim if succeeds { result.usage.adds_up(items, result.excluded) }
 
   // These are its only failures, so it refuses no other request.
@@ -188,18 +201,13 @@ pub fn draw_triplets(items: [Item], count: Size, options: Options = Options {}) 
   var sampler = Sampler.new(Catalog.of(items), 1, 1, options)
   var episodes = List<Episode>(), trials = List<Triplet>()
   for _ in 0..count {
-    episode = sampler.contrast(Quota { examples: 1, questions: 1 })
-    [asked, other] = episode.classes else panic("a contrast has two classes")
-    triplet = Triplet {
-      anchor: asked.questions[0],
-      positive: asked.examples[0],
-      negative: other.examples[0],
-    }
+    invariant trials.map(triplet => triplet.episode(items)) == episodes
 
-    if not triplet.passes_check(items) { panic("a triplet broke the rules") }
-    trials.push(triplet)
+    episode = sampler.contrast(Quota { examples: 1, questions: 1 })
+    trials.push(trial.Triplet.of(episode, items) else panic("a triplet broke the rules"))
     episodes.push(episode)
   }
 
-  Drawn { trials, excluded: sampler.excluded, usage: sampler.usage(episodes) }
+  record = usage.record(episodes, sampler.catalog, sampler.excluded, options.confusable)
+  Drawn { trials, excluded: sampler.excluded, usage: record }
 }

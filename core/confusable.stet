@@ -58,8 +58,6 @@ pub fn Confusable.new(
   Confusable { rosters, rotation, percent, owed: 0 }
 }
 
-pub fn Confusable.lists(self) -> List<List<Size>> { @rosters.map(roster => roster.classes) }
-
 // Returns the list that the next trial should be built around, or none for an ordinary trial.
 pub fn Confusable.next_list(edit self) -> Size? {
   @owed += @percent

@@ -8,7 +8,6 @@ import ./rotation { Rotation }
 import ./sides { Budget, Quota }
 import ./stock { Stock }
 import ./trial { Episode, Shape }
-import ./usage { Usage }
 
 pub data Options {
   seed: Int = 0,
@@ -212,10 +211,6 @@ pub fn Sampler.contrast(edit self, quota: Quota) -> Episode {
 }
 
 pub fn Sampler.shuffle(edit self, edit episodes: [Episode]) { @rng.shuffle(edit episodes) }
-
-pub fn Sampler.usage(self, episodes: [Episode]) -> Usage {
-  usage.record(episodes, @catalog, @excluded, @confusable.lists())
-}
 
 // For a trial whose only question is from its first class, so that no classes can clash.
 fn Sampler.deal_without_search(edit self, quotas: [(Size, Quota)], list: Size?) -> Episode {

@@ -1,6 +1,6 @@
 // What a trial is, and the check that each one passes before a caller gets it. The check reads only
 // the caller's own items, so it doesn't depend on how the trial was found.
-import ./catalog { Item, Positive }
+import ./catalog { Exclusion, Item, Positive, is_listed }
 import ./collection { has_shared_source }
 
 // The numbers of examples and questions are for each class.
@@ -47,6 +47,18 @@ pub spec fn Episode.keeps_sources_apart(self, items: [Item]) -> Bool {
       }
     }
   }
+}
+
+pub spec fn Episode.leaves_out(self, excluded: [Exclusion]) -> Bool {
+  every part in @classes { not is_listed(part.label, excluded) }
+}
+
+pub spec fn Episode.times_shown(self, at: Int) -> Int {
+  @classes.sum(part => part.examples.count(shown => shown == at))
+}
+
+pub spec fn Episode.times_asked(self, at: Int) -> Int {
+  @classes.sum(part => part.questions.count(asked => asked == at))
 }
 
 pub fn Episode.passes_check(self, items: [Item], shape: Shape) -> Bool {
@@ -145,6 +157,39 @@ pub fn Pair.passes_check(self, items: [Item]) -> Bool {
   @is_match == (example.label == question.label) and example.source != question.source
 }
 
+// The record counts a pair as this episode.
+pub spec fn Pair.episode(self, items: [Item]) -> Episode {
+  shown = items.get(@example)?.label else ""
+  asked = items.get(@question)?.label else ""
+  if @is_match {
+    return Episode {
+      classes: [Part { label: asked, examples: [@example], questions: [@question] }],
+    }
+  }
+
+  Episode {
+    classes: [
+      Part { label: asked, examples: [], questions: [@question] },
+      Part { label: shown, examples: [@example], questions: [] },
+    ],
+  }
+}
+
+// Reads a pair from an episode, if that holds a sound one and nothing else.
+pub fn Pair.of(episode: Episode, items: [Item]) -> Pair? {
+  claim if result is some(pair) { pair.is_sound(items) and pair.episode(items) == episode }
+
+  asked = try episode.classes.first()
+  shown = try episode.classes.last()
+  ([example], [question]) = (shown.examples[..], asked.questions[..]) else return none
+  pair = Pair { example, question, is_match: episode.classes.size == 1 }
+  has_no_more = pair.is_match
+    or (episode.classes.size == 2 and asked.examples.is_empty() and shown.questions.is_empty())
+  if not has_no_more or not pair.passes_check(items) { return none }
+  if items[example].label != shown.label or items[question].label != asked.label { return none }
+  pair
+}
+
 // The anchor is the question. The positive is an example of its class, and the negative of another.
 pub data Triplet { anchor: Size, positive: Size, negative: Size }
 
@@ -163,4 +208,31 @@ pub fn Triplet.passes_check(self, items: [Item]) -> Bool {
 
   Pair { example: @positive, question: @anchor, is_match: true }.passes_check(items)
     and Pair { example: @negative, question: @anchor, is_match: false }.passes_check(items)
+}
+
+// The record counts a triplet as this episode.
+pub spec fn Triplet.episode(self, items: [Item]) -> Episode {
+  asked = items.get(@anchor)?.label else ""
+  other = items.get(@negative)?.label else ""
+  Episode {
+    classes: [
+      Part { label: asked, examples: [@positive], questions: [@anchor] },
+      Part { label: other, examples: [@negative], questions: [] },
+    ],
+  }
+}
+
+// Reads a triplet from an episode, if that holds a sound one and nothing else.
+pub fn Triplet.of(episode: Episode, items: [Item]) -> Triplet? {
+  claim if result is some(triplet) {
+    triplet.is_sound(items) and triplet.episode(items) == episode
+  }
+
+  [asked, other] = episode.classes else return none
+  Part { examples: [positive], questions: [anchor], .. } = asked else return none
+  Part { examples: [negative], questions: [], .. } = other else return none
+  triplet = Triplet { anchor, positive, negative }
+  if not triplet.passes_check(items) { return none }
+  if items[anchor].label != asked.label or items[negative].label != other.label { return none }
+  triplet
 }

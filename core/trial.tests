@@ -60,3 +60,38 @@ test "a triplet's examples may share a source with each other, but not with its 
   expect not Triplet { anchor: 0, positive: 2, negative: 7 }.passes_check(items)
   expect not Triplet { anchor: 0, positive: 1, negative: 5 }.passes_check(items)
 }
+
+test "a pair is only read from an episode that has nothing more for the record to count" {
+  asked = Part { ..wren, examples: [] }
+  expect Pair.of(Episode { classes: [asked, owl([4], [])] }, items)
+    == Pair { example: 4, question: 2, is_match: false }
+  expect Pair.of(Episode { classes: [owl([4], [5])] }, items)
+    == Pair { example: 4, question: 5, is_match: true }
+
+  refused: List<List<Part>> = [
+    [],
+    [wren],
+    [owl([4], [4])],
+    [owl([0], [2])],
+    [asked, owl([4], [5])],
+    [asked, owl([5], []), owl([4], [])],
+  ]
+
+  for classes in refused { expect Pair.of(Episode { classes }, items) is none }
+}
+
+test "a triplet is only read from an episode that has nothing more for the record to count" {
+  asked = Part { ..wren, examples: [0] }
+  expect Triplet.of(Episode { classes: [asked, owl([4], [])] }, items)
+    == Triplet { anchor: 2, positive: 0, negative: 4 }
+
+  refused: List<List<Part>> = [
+    [asked],
+    [wren, owl([4], [])],
+    [asked, owl([4], [5])],
+    [asked, owl([3], [])],
+    [asked, Part { ..owl([4], []), label: "jay" }],
+  ]
+
+  for classes in refused { expect Triplet.of(Episode { classes }, items) is none }
+}

@@ -2,6 +2,7 @@
 // meant to do.
 import ./catalog { Catalog, Exclusion, Item, is_listed }
 import ./collection { labels_in, sources_in }
+import ./tally { times_asked, times_drawn, times_met, times_shown }
 import ./trial { Episode }
 
 // How many times something was on each side.
@@ -107,11 +108,22 @@ pub spec fn has_usable_item(source: Str, items: [Item], excluded: [Exclusion]) -
   }
 }
 
+// The uses of its items, and the trials of its classes and lists, are those of these episodes.
+pub spec fn Usage.counts(self, episodes: [Episode], lists: [List<Text>]) -> Bool {
+  opaque
+  (every at, uses in @items {
+    uses.examples == times_shown(at, episodes) and uses.questions == times_asked(at, episodes)
+  })
+    and (every class in @classes { class.trials == times_drawn(class.label, episodes) })
+    and @confusable_trials == lists.map(list => times_met(list, episodes))
+}
+
 // It has just the usable classes and their sources, and its totals and spreads follow from the uses
 // of the items and the trials of the classes.
 pub spec fn Usage.adds_up(self, items: [Item], excluded: [Exclusion]) -> Bool {
   opaque
-  @classes.map(class => class.label)
+  @items.size == items.size
+    and @classes.map(class => class.label)
       == labels_in(items).filter(label => not is_listed(label, excluded))
     and (every class in @classes {
       own = class_uses(class.label, @items, items)
@@ -129,18 +141,18 @@ pub fn record(
   episodes: [Episode],
   catalog: Catalog,
   excluded: [Exclusion],
-  confusable: [List<Size>],
+  confusable: [List<Text>],
 ) -> Usage {
   claim result.adds_up(catalog.items, excluded)
+  claim result.counts(episodes, confusable)
+  claim every episode in episodes { episode.leaves_out(excluded) }
 
-  var items = List.filled(catalog.places.size, Uses {})
-  var trials = List.filled(catalog.classes.size, Size(0))
-  for episode in episodes {
-    for part in episode.classes {
-      trials[catalog.class_by_label[part.label]] += 1
-      for at in part.examples { items[at].examples += 1 }
-      for at in part.questions { items[at].questions += 1 }
-    }
+  items = tally.count_uses(episodes, catalog.places.size)
+  trials = tally.count_trials(episodes, catalog)
+
+  // The search isn't proved, so a bug in it could exclude a class that it had already drawn.
+  for exclusion in excluded {
+    if trials[catalog.class_by_label[exclusion.label]] > 0 { panic("an excluded class was drawn") }
   }
 
   classes = class_usage(items, trials, catalog, excluded)
@@ -148,7 +160,7 @@ pub fn record(
   item_spread = Spread.of(usable_totals(items, catalog, excluded))
   class_spread = Spread.of(classes.map(class => class.trials))
   source_spread = Spread.of(sources.map(source => source.uses.total()))
-  confusable_trials = count_meetings(episodes, catalog, confusable)
+  confusable_trials = tally.count_meetings(episodes, confusable)
   Usage { items, classes, sources, item_spread, class_spread, source_spread, confusable_trials }
 }
 
@@ -168,6 +180,12 @@ fn class_usage(
   proved require uses.size == catalog.items.size
   claim result.map(class => class.label)
     == labels_in(catalog.items).filter(label => not is_listed(label, excluded))
+  claim every class in result {
+    any id, label in labels_in(catalog.items) {
+      class.label == label and trials.get(id) == class.trials
+    }
+  }
+
   claim every class in result {
     own = class_uses(class.label, uses, catalog.items)
     class.uses.is_sum_of(own) and class.item_spread.is_true_of(totals(own))
@@ -254,27 +272,6 @@ fn usable_totals(uses: [Uses], catalog: Catalog, excluded: [Exclusion]) -> List<
   }
 
   counts
-}
-
-fn count_meetings(episodes: [Episode], catalog: Catalog, lists: [List<Size>]) -> List<Size> {
-  var lists_by_class = List.filled(catalog.classes.size, List<Size>())
-  for at, list in lists {
-    for class in list { lists_by_class[class].push(at) }
-  }
-
-  var meetings = List.filled(lists.size, Size(0))
-  for episode in episodes {
-    var present = Map<Size, Int>()
-    for part in episode.classes {
-      for at in lists_by_class[catalog.class_by_label[part.label]] { present.increment(at) }
-    }
-
-    for at, count in present {
-      if count >= 2 { meetings[at] += 1 }
-    }
-  }
-
-  meetings
 }
 
 Usage is Shown {
