@@ -50,6 +50,41 @@ pub spec fn has_shared_source(items: [Item]) -> Bool {
   }
 }
 
+// No class is wasted. If it has enough items from the `shown` sources for its examples, and enough
+// from the others for its questions, it counts as usable. This doesn't go by the sizes of its
+// sources, so it would expose a slip in the words above.
+pub proof fn any_division_will_do(class: [Item], shown: [Text], examples: Int, questions: Int) {
+  require class.count(item => shown.has(item.source)) >= examples
+  require class.count(item => not shown.has(item.source)) >= questions
+  claim fills_both_sides(class, examples, questions)
+
+  divides_sources(class, sources_in(class), shown, examples, questions)
+}
+
+proof fn divides_sources(
+  class: [Item],
+  sources: [Text],
+  shown: [Text],
+  examples: Int,
+  questions: Int,
+) {
+  require class.count(item => sources.has(item.source) and shown.has(item.source)) >= examples
+  require class.count(item => sources.has(item.source) and not shown.has(item.source)) >= questions
+
+  sizes = sources.map(source => class.count(item => item.source == source))
+  claim split.can_be_divided(sizes, examples, questions)
+
+  if sources.last() is some(last) {
+    rest = sources[..sources.size - 1]
+    size = class.count(item => item.source == last)
+    if shown.has(last) {
+      divides_sources(class, rest, shown, examples - size, questions)
+    } else {
+      divides_sources(class, rest, shown, examples, questions - size)
+    }
+  }
+}
+
 pub proof fn one_more_item(items: [Item], item: Item) {
   claim labels_in(items + [item])
     == if labels_in(items).has(item.label) {
