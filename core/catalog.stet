@@ -312,6 +312,5 @@ proof fn one_more_in_pile(
 
   claim are_piles_of(after, own + [item], sources)
 
-  collection.one_more_item(own, item)
   collection.one_more_size(own, item)
 }

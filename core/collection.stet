@@ -123,6 +123,5 @@ pub proof fn sizes_add_up(items: [Item]) {
     earlier = items[..items.size - 1]
     sizes_add_up(earlier)
     one_more_size(earlier, last)
-    prove items == earlier + [last]
   }
 }

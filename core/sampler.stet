@@ -110,10 +110,6 @@ pub fn Sampler.new(
       == catalog.classes.size
         - id
         + done.count(label => fills_both_sides(class_of(label, catalog.items), examples, questions))
-    invariant excluded.all_distinct(each => each.label)
-    invariant every each in excluded {
-      done.has(each.label) and each.is_true_of(catalog.items, examples, questions)
-    }
 
     invariant every label in done {
       fills_both_sides(class_of(label, catalog.items), examples, questions)

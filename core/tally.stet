@@ -28,14 +28,7 @@ pub fn count_uses(episodes: [Episode], item_count: Size) -> List<Uses> {
   }
 
   var items = List.filled(item_count, Uses {})
-  for done, episode in episodes {
-    invariant every at, uses in items {
-      uses.examples == times_shown(at, episodes[..done])
-        and uses.questions == times_asked(at, episodes[..done])
-    }
-
-    add_uses(edit items, episode)
-  }
+  for episode in episodes { add_uses(edit items, episode) }
 
   items
 }
@@ -98,12 +91,6 @@ pub fn count_meetings(episodes: [Episode], lists: [List<Text>]) -> List<Size> {
     present = classes_by_list(episode, index)
     prove every id, list in lists {
       (present.get(id) else 0) == episode.classes.count(part => list.has(part.label))
-    } by {
-      count_same(
-        episode.classes,
-        part => list.has(part.label),
-        part => is_in_list(part.label, id, index),
-      )
     }
 
     spec before = meetings
