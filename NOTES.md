@@ -11,7 +11,7 @@
 1. I get as many trials as I asked for, each with exactly the classes, examples and questions that I asked for, or else an error that says why not.
 2. No source is on both sides of a trial, even through two different classes.
 3. No item is in a trial twice, and each one appears under its own label.
-4. A class is only left out if it really can't be used, and I'm told why.
+4. A class is only left out if it really can't be used, and I'm told why. A class that's listed as left out is in none of my trials.
 5. A rare class gets its turn as often as a common one, and no item waits forever.
 6. The record of use matches the trials that I was given.
 7. The same items, request and seed give me the same trials.

@@ -43,6 +43,7 @@ pub type SearchLimitReached = sampler.SearchLimitReached
 
 pub data Drawn<Trial> { trials: List<Trial>, excluded: List<Exclusion>, usage: Usage }
 
+// No id is repeated, and each label in a confusable list is some item's.
 pub spec fn is_well_formed(items: [Item], options: Options) -> Bool {
   has_different_ids(items) and has_every_label(items, options.confusable)
 }
@@ -81,7 +82,7 @@ pub fn draw(
     few.is_true_of(items, shape.classes, shape.examples, shape.questions)
   }
 
-  // That a reported clash is real is only tested.
+  // This much is checked on every call. That a reported clash is real is only tested.
   claim if fails SourcesClash(_) or fails SearchLimitReached(_) {
     count > 0 and shape.classes >= 2 and has_shared_source(items)
   }
@@ -90,6 +91,7 @@ pub fn draw(
   var trials = List<Episode>()
   spec fresh = sampler
   for done in 0..count {
+    // So only the first episode can fail for lack of classes.
     invariant if done == 0 {
       identical(sampler, fresh)
     } else {

@@ -73,6 +73,7 @@ pub type Sampler {
   rng: Rng,
 }
   claim are_exclusions_of(@excluded, @catalog.items, @examples, @questions)
+  // Each class is either in the rotation or excluded, and never both.
   claim every id, class in @catalog.classes {
     @classes.is_active(id) != is_listed(class.label, @excluded)
   }
