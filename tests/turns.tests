@@ -139,3 +139,11 @@ test "a small source gives its share of the anchors" {
   // A third of a triplet's items are anchors.
   expect usage.items.all(uses => 25 <= 100 * uses.questions / uses.total() <= 41)
 }
+
+test "a stray item isn't the example in every trial, when larger sources could give it" {
+  items = items_of("wren:{"abc".repeat(30)}d")
+  usage = draw(items, Shape { classes: 1, examples: 1, questions: 15 }, 91).usage
+
+  // That's 16 uses for each item.
+  expect usage.items[90].total() <= 17
+}
