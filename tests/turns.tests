@@ -2,6 +2,7 @@
 import random { Rng }
 import ../episodes { Item, Options, Pair, Shape, draw, draw_pairs, draw_triplets }
 import ./helpers { items_of, unrelated_items }
+import ./recount { unfillable }
 
 // Four usable classes of uneven sizes, whose sources are shared and uneven too.
 fn uneven_items(edit rng: Rng) -> List<Item> {
@@ -146,4 +147,38 @@ test "a stray item isn't the example in every trial, when larger sources could g
 
   // That's 16 uses for each item.
   expect usage.items[90].total() <= 17
+}
+
+// Whether the class could have filled both sides with items that have all had fewer uses than this.
+fn Tally.is_overused(self, chosen: Size, shape: Shape) -> Bool {
+  var fresher = List<Item>()
+  for at, item in @items {
+    if item.label == @items[chosen].label and @uses[at] < @uses[chosen] { fresher.push(item) }
+  }
+
+  not fresher.is_empty() and unfillable(fresher, shape.examples, shape.questions).is_empty()
+}
+
+// A usable class with sources of its own, of very different sizes.
+fn lopsided_wren(shape: Shape, edit rng: Rng) -> Text {
+  more = ["c", "d", "e"].map(source => source.repeat(rng.below(1 + rng.below(12))))
+  shown = "a".repeat(shape.examples + rng.below(20))
+  asked = "b".repeat(shape.questions + rng.below(20))
+  "wren:{shown}{asked}{more.join("")}"
+}
+
+fn expect_no_wren_overused(items: [Item], shape: Shape, seed: Int) {
+  var tally = Tally.new(items)
+  for episode in draw(items, shape, 30, Options { seed }).trials {
+    wrens = episode.classes.filter(part => part.label == "wren")
+    drawn = wrens.flat_map(part => part.examples + part.questions)
+    expect not drawn.any(at => tally.is_overused(at, shape))
+    for at in drawn { tally.uses[at] += 1 }
+  }
+}
+
+test "an item isn't drawn while less used ones could fill both sides" (seed: Int) {
+  var rng = random.new(seed)
+  shape = Shape { classes: 1, examples: rng.between(1, 6), questions: rng.between(1, 6) }
+  expect_no_wren_overused(items_of(lopsided_wren(shape, edit rng)), shape, seed)
 }
