@@ -1,6 +1,6 @@
 // Builds one trial a class at a time, and decides how many items each source gives to which side.
 import ./rotation { Member }
-import ./sides { Budget, Demand, Quota, Side, Sides }
+import ./sides { Budget, Demand, Quota, Side, Sides, Supply, divide }
 
 // A class that asks to join a trial. For each of its demand's supplies, `piles` says when those
 // items are due. The pile that's due soonest comes first.
@@ -30,7 +30,7 @@ pub fn Draft.add(edit self, take request: Request, edit budget: Budget) -> Admis
   }
 
   demands = [request.demand] + @requests.map(earlier => earlier.demand)
-  match sides.divide(demands, edit budget) {
+  match divide(demands, edit budget) {
     :impossible => return :clashes
     :undecided => return :undecided
     :divided(division) => @sides = division
@@ -49,9 +49,45 @@ pub fn Draft.remove_last(edit self) {
   _ = @shares.pop()
 }
 
-// Fills the quota with the items that are due soonest, and gives a side to each source that it
+// Fills the quota with the least used items that can do it, and gives a side to each source that it
 // uses. It never moves a source that has a side, so it may fall short. Then it changes nothing.
 fn Request.fill(self, edit sides: Sides) -> List<Share>? {
+  offer = try @least_used(sides)
+  if offer.fill_greedily(edit sides) is some(shares) { return shares }
+
+  var budget = Budget { dead_ends: 0 }
+  :divided(division) = divide([offer.demand.after(sides)], edit budget)
+    else panic("a class by itself meets no dead ends")
+  for source, side in division { sides[source] = side }
+  offer.fill_greedily(edit sides) else panic("the division meets the demand")
+}
+
+// Offers just the items that are due by the earliest round whose items can fill both sides, or
+// returns none if even all of them can't. Otherwise the sources that are due could all go to one
+// side, and leave the other to a small source that's far ahead of its turn.
+fn Request.least_used(self, sides: Sides) -> Request? {
+  var round = @piles[0].round()
+  loop {
+    offer = @due_by(round)
+    if offer.demand.after(sides).can_be_met() { return offer }
+
+    waiting = try @piles.first_where(pile => pile.turns_due_by(round) < pile.size)
+    round = max(round + 1, waiting.round())
+  }
+}
+
+fn Request.due_by(self, round: Int) -> Request {
+  piles = @piles[..@piles.partition_point(pile => pile.round() <= round)]
+  supplies = List.filled_by(piles.size, at => {
+    Supply { ..@demand.supplies[at], size: piles[at].turns_due_by(round) }
+  })
+
+  Request { class: @class, demand: Demand { quota: @demand.quota, supplies }, piles }
+}
+
+// Gives each side the items that are due soonest. This may miss a division that would do, and then
+// it changes nothing.
+fn Request.fill_greedily(self, edit sides: Sides) -> List<Share>? {
   var local = @demand.supplies.map(supply => sides.get(supply.source).map(side => side))
   @place_most_due(edit local)
 
@@ -101,7 +137,7 @@ fn Request.soonest(self, count: Size, is_allowed: fn(Size) -> Bool) -> Map<Size,
     (_, at) = try next.pop((a, b) => a < b)
     edit taken = counts.get_or_insert(at, 0)
     taken += 1
-    if taken < @piles[at].size { next.push((@piles[at].due(taken), at), (a, b) => a < b) }
+    if taken < @demand.supplies[at].size { next.push((@piles[at].due(taken), at), (a, b) => a < b) }
   }
 
   counts

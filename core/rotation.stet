@@ -14,6 +14,14 @@ pub fn Member.due(self, ahead: Size = 0) -> Int {
   ((@turns + ahead) * ticks_per_round + @jitter) / @size
 }
 
+// The round that its next turn is in, counting from 0.
+pub fn Member.round(self) -> Int { @turns / @size }
+
+// How many of its next `size` turns are in this round or an earlier one.
+pub fn Member.turns_due_by(self, round: Int) -> Size {
+  ((round + 1) * @size - @turns).clamp(0, @size)
+}
+
 // The queue is a SortedMap since a SortedSet has no claims.
 pub type Rotation { members: List<Member>, queue: SortedMap<(Int, Size), ()> }
   claim @queue.is_valid()

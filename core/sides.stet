@@ -42,6 +42,25 @@ pub data Demand { quota: Quota, supplies: List<Supply> }
 // The side of each source that has one.
 pub type Sides = Map<Size, Side>
 
+// What's still needed once the sources that have a side have given all they can, and the supplies
+// of the others.
+pub fn Demand.after(self, sides: Sides) -> Demand {
+  var lack = @quota, free = List<Supply>()
+  for supply in @supplies {
+    if sides.get(supply.source) is some(side) {
+      lack = lack.after(side, supply.size)
+    } else {
+      free.push(supply)
+    }
+  }
+
+  Demand { quota: lack, supplies: free }
+}
+
+pub fn Demand.can_be_met(self) -> Bool {
+  split.can_fill(@supplies.map(supply => supply.size), @quota.examples, @quota.questions)
+}
+
 pub type Verdict = divided(Sides) | impossible | undecided
 
 // The number of dead ends that a search may still meet.
@@ -80,15 +99,7 @@ type Outlook = met | stuck | open(Opening)
 data Opening { source: Size, side: Side, free_sources: Size }
 
 fn Demand.outlook(self, sides: Sides) -> Outlook {
-  var lack = @quota, free = List<Supply>()
-  for supply in @supplies {
-    if sides.get(supply.source) is some(side) {
-      lack = lack.after(side, supply.size)
-    } else {
-      free.push(supply)
-    }
-  }
-
+  Demand { quota: lack, supplies: free } = @after(sides)
   if lack.total() == 0 { return :met }
 
   next = free.first() else return :stuck
