@@ -65,3 +65,14 @@ test "a class that clashes changes nothing, and fits once its rival is removed" 
   draft.remove_last()
   expect draft.try_add(third) == :added
 }
+
+test "making room for a class leaves an unrelated one as it was" {
+  var draft = Draft.new()
+  _ = draft.try_add(request(2, 2, [(10, 2, 0), (11, 1, 0), (12, 1, 0)]))
+  _ = draft.try_add(request(1, 3, [(20, 3, 0), (21, 3, 0), (22, 3, 0), (23, 3, 0)]))
+  before = copy draft.shares
+  _ = draft.try_add(request(1, 1, [(0, 1, 0), (1, 1, 0)]))
+  _ = draft.try_add(request(1, 1, [(2, 1, 0), (3, 1, 0)]))
+  expect draft.try_add(request(1, 1, [(0, 1, 0), (2, 1, 0)])) == :added
+  expect draft.shares[..2] == before
+}

@@ -182,3 +182,14 @@ test "an item isn't drawn while less used ones could fill both sides" (seed: Int
   shape = Shape { classes: 1, examples: rng.between(1, 6), questions: rng.between(1, 6) }
   expect_no_wren_overused(items_of(lopsided_wren(shape, edit rng)), shape, seed)
 }
+
+// Six classes, each of which shares a source with the next, so that they often have to change
+// sides.
+fn chain(size: Int) -> Text {
+  List.filled_by(6, n => "{n}:" + "{n}{n + 1}".repeat(size)).join(" ")
+}
+
+test "a class keeps its least used items when unrelated classes change sides" {
+  items = items_of("wren:aaaaaaaaaaabbbbbbbcceeee {chain(4)}")
+  expect_no_wren_overused(items, Shape { classes: 7, examples: 4, questions: 4 }, 65_024)
+}
