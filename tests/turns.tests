@@ -193,3 +193,10 @@ test "a class keeps its least used items when unrelated classes change sides" {
   items = items_of("wren:aaaaaaaaaaabbbbbbbcceeee {chain(4)}")
   expect_no_wren_overused(items, Shape { classes: 7, examples: 4, questions: 4 }, 65_024)
 }
+
+test "no item is overused because of unrelated classes, whatever its class's sources" (seed: Int) {
+  var rng = random.new(seed)
+  size = rng.between(2, 6)
+  shape = Shape { classes: 7, examples: size, questions: size }
+  expect_no_wren_overused(items_of("{lopsided_wren(shape, edit rng)} {chain(size)}"), shape, seed)
+}
