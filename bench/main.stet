@@ -45,6 +45,10 @@ fn main() {
     () => episodes.draw(products, shape(30, 3, 3), 5_000).usage,
   )
 
+  // Each site has five species, and each species shares a recorder with the next.
+  sites = collection(1_000, 10, (class, at) => class / 5 * 6 + class % 5 + at % 2)
+  timed("sites, 20 of 1,000 classes", () => episodes.draw(sites, shape(1_000, 2, 2), 20).usage)
+
   // A shop's 24,000 articles fall into 12 categories, within which they're easily confused.
   articles = collection(24_000, 5, (class, at) => class * 5 + at)
   options = Options {

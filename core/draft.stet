@@ -29,17 +29,43 @@ pub fn Draft.add(edit self, take request: Request, edit budget: Budget) -> Admis
     return :added
   }
 
-  demands = [request.demand] + @requests.map(earlier => earlier.demand)
-  match divide(demands, edit budget) {
+  linked = @linked_to(request.demand)
+  demands = [request.demand] + linked.map(at => @requests[at].demand)
+  division = match divide(demands, edit budget) {
     :impossible => return :clashes
     :undecided => return :undecided
-    :divided(division) => @sides = division
+    :divided(found) => found
   }
 
+  for source in demands.flat_map(demand => demand.sources()) { @sides.swap_remove(source) }
+  for source, side in division { @sides[source] = side }
+
   @requests.push(request)
-  @shares =
-    @requests.map(each => each.fill(edit @sides) else panic("the division meets every demand"))
+  @shares.push([])
+  for at in linked + [@requests.size - 1] {
+    @shares[at] = @requests[at].fill(edit @sides) else panic("the division meets every demand")
+  }
+
   :added
+}
+
+// The positions of the requests that share a source with a demand, directly or through each other.
+// Only they can be in its way.
+fn Draft.linked_to(self, demand: Demand) -> List<Size> {
+  var unvisited = Map<Size, List<Size>>()
+  for at, request in @requests {
+    for supply in request.demand.supplies { unvisited.get_or_insert(supply.source, []).push(at) }
+  }
+
+  var linked = Set<Size>(), sources = demand.sources()
+  while sources.pop() is some(source) {
+    sharers = unvisited.swap_remove(source) else continue
+    for at in sharers {
+      if linked.add(at) { sources += @requests[at].demand.sources() }
+    }
+  }
+
+  linked.keys().sorted()
 }
 
 // The class's sources keep their sides. That's harmless, since `add` starts over if they're in the

@@ -39,6 +39,8 @@ pub data Supply { source: Size, size: Size, leaning: Side }
 // What one class needs. Its supplies have different sources, and earlier ones are tried first.
 pub data Demand { quota: Quota, supplies: List<Supply> }
 
+pub fn Demand.sources(self) -> List<Size> { @supplies.map(supply => supply.source) }
+
 // The side of each source that has one.
 pub type Sides = Map<Size, Side>
 
@@ -137,8 +139,7 @@ fn Search.choose(edit self, source: Size, side: Side, take culprits: Set<Size>? 
 // takes that side. Skipping the blameless ones keeps unrelated classes from multiplying the work.
 // Returns the sources that changed, or none if there's nothing left to try.
 fn Search.back_up(edit self, stuck: Demand) -> List<Size>? {
-  var culprits =
-    Set.of(stuck.supplies.map(supply => supply.source).filter(source => @sides.has(source)))
+  var culprits = Set.of(stuck.sources().filter(source => @sides.has(source)))
   var changed = List<Size>()
   while @choices.pop() is some(choice) {
     _ = @sides.swap_remove(choice.source)
