@@ -28,3 +28,10 @@ test "classes with overlapping writers and no item to spare all get into trials"
   drawn = draw(items, Shape { classes: 10, examples: 5, questions: 15 }, 20)
   expect drawn.excluded.is_empty() and drawn.usage.item_spread.unused == 0
 }
+
+test "a hard choice of classes is drawn when there's no other" {
+  var rng = random.new(1)
+  writers = List.filled_by(60, writer => writer)
+  items = items_from(List.filled_by(14, _ => rng.sample(writers, 20)))
+  expect draw(items, Shape { classes: 14, examples: 5, questions: 15 }, 3) succeeds
+}
