@@ -241,6 +241,9 @@ fn Sampler.candidates(self, list: Size?, count: Size) -> List<Size> {
 // Finds the earliest choice of `needed` candidates that includes the first one and can share a
 // trial. Returns none if there certainly isn't one.
 fn Sampler.search(self, list: Size?, needed: Size, quota: Quota, edit budget: Budget) -> Draft? {
+  // It doesn't give up while it may still meet a dead end.
+  claim if fails { budget.dead_ends == 0 }
+
   var draft = Draft.new(), candidates = @candidates(list, needed)
   var chosen = List<Size>(), next = 0, is_certain = true
   while chosen.size < needed {
