@@ -27,5 +27,5 @@
 - Confusable trials are spread evenly through a draw, and their number is rounded up.
 - A list with fewer than two usable classes is passed over, and if no list is left, every trial is an ordinary one. Lists have no effect on trials of one class.
 - Keeping sources apart comes before keeping a list together, so a class that clashes with the rest of its list is drawn without them.
-- One choice of classes gets at most a hundredth of `search_limit`. If that doesn't settle it, the trial takes other classes, and nothing is excluded for it.
+- One choice of classes first gets a hundredth of `search_limit`. If that doesn't settle it, the trial takes other classes, and nothing is excluded for it. If no others will do, each choice gets a tenth, and then all that's left.
 - An empty source is a source like any other, so all the items that have it count as one source.

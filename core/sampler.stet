@@ -244,6 +244,33 @@ fn Sampler.search(self, list: Size?, needed: Size, quota: Quota, edit budget: Bu
   // It doesn't give up while it may still meet a dead end.
   claim if fails { budget.dead_ends == 0 }
 
+  // One hard choice of classes mustn't use up what would have found an easy one. So it only gets
+  // more once all the others have been tried.
+  var per_choice = @search_limit.ceil_div(100)
+  loop {
+    match @try_choices(list, needed, quota, per_choice, edit budget) {
+      :found(draft) => return draft
+      :impossible => return none
+      :undecided if budget.dead_ends > 0 => per_choice *= 10
+      :undecided => {
+        label = @catalog.classes[@candidates(list, 1)[0]].label
+        fail SearchLimitReached { label, search_limit: @search_limit }
+      }
+    }
+  }
+}
+
+type Finding = found(Draft) | impossible | undecided
+
+// Goes through the choices once, and passes over any that takes more than `per_choice` dead ends.
+fn Sampler.try_choices(
+  self,
+  list: Size?,
+  needed: Size,
+  quota: Quota,
+  per_choice: Positive,
+  edit budget: Budget,
+) -> Finding {
   var draft = Draft.new(), candidates = @candidates(list, needed)
   var chosen = List<Size>(), next = 0, is_certain = true
   while chosen.size < needed {
@@ -257,8 +284,7 @@ fn Sampler.search(self, list: Size?, needed: Size, quota: Quota, edit budget: Bu
     if next == candidates.size { candidates = @candidates(list, 2 * next) }
     request = @stocks[candidates[next]].request(quota, needed * quota.total())
 
-    // One hard choice of classes mustn't use up what would have found an easy one.
-    allowance = min(budget.dead_ends, @search_limit.ceil_div(100))
+    allowance = min(budget.dead_ends, per_choice)
     var attempt = Budget { dead_ends: allowance }
     admission = draft.add(request, edit attempt)
     budget.dead_ends -= allowance - attempt.dead_ends
@@ -274,12 +300,8 @@ fn Sampler.search(self, list: Size?, needed: Size, quota: Quota, edit budget: Bu
     next += 1
   }
 
-  if chosen.size == needed { return draft }
-  if is_certain { return none }
-  fail SearchLimitReached {
-    label: @catalog.classes[candidates[0]].label,
-    search_limit: @search_limit,
-  }
+  if chosen.size == needed { return :found(draft) }
+  if is_certain { :impossible } else { :undecided }
 }
 
 fn Sampler.deal(edit self, draft: Draft, list: Size?) -> Episode {

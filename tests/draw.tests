@@ -86,15 +86,18 @@ test "a search that gives up says so, and doesn't claim that there's no trial" {
   }) fails SearchLimitReached { search_limit: 1, .. }
 }
 
-test "a choice of classes that uses up its hundredth of the limit isn't taken for a clash" {
+test "a choice of classes that uses up its hundredth of the limit is given more" {
   // It takes six dead ends to show that these three clash.
   items = items_of("lone:d x:ab y:bc z:ca")
-  expect draw(items, one_each(3), 1, Options { search_limit: 501 }) fails SourcesClash { needed: 3 }
+  options = Options { search_limit: each(7, 60, 500, 501) }
+  expect draw(items, one_each(3), 1, options) fails SourcesClash { needed: 3 }
+}
 
-  options = Options { search_limit: 500 }
-  expect draw(items, one_each(3), 1, options) fails SearchLimitReached {
+test "a choice of classes that uses up the whole limit isn't taken for a clash" {
+  items = items_of("lone:d x:ab y:bc z:ca")
+  expect draw(items, one_each(3), 1, Options { search_limit: 5 }) fails SearchLimitReached {
     label: "x" | "y" | "z",
-    search_limit: 500,
+    search_limit: 5,
   }
 }
 
@@ -117,9 +120,9 @@ test "each failure reads as a sentence" {
   expect refusal(items, 4) == "a trial needs 4 classes, but 3 can be used, with 1 excluded"
   expect refusal(items, 3) == "no 3 classes can share a trial and keep its sources apart"
 
-  gave_up = refusal(items, 3, Options { search_limit: 7 })
+  gave_up = refusal(items, 3, Options { search_limit: 5 })
   expect ["x", "y", "z"].any(label => {
-    gave_up == "no trial with \"{label}\" was found within a search_limit of 7"
+    gave_up == "no trial with \"{label}\" was found within a search_limit of 5"
   })
 }
 
