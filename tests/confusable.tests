@@ -61,3 +61,16 @@ test "a misspelled label is refused" {
     label: "Owl",
   }
 }
+
+test "a list is passed over as soon as an exclusion leaves it one class" {
+  items = items_of("odd:aabb x:abcc y:abdd z:abee")
+  options = Options {
+    seed: each(0..10),
+    confusable: [["odd", "x"], ["y", "z"]],
+    confusable_percent: 100,
+  }
+
+  // One trial may go to x, before odd's turn shows that it fits none.
+  usage = draw(items, Shape { classes: 2, examples: 2, questions: 2 }, 6, options).usage
+  expect usage.confusable_trials[1] >= 5
+}
