@@ -74,6 +74,9 @@ pub fn Confusable.next_list(edit self) -> Size? {
 
 // The first `count` classes of a list, in the order in which they're due.
 pub fn Confusable.first(self, list: Size, count: Size) -> List<Size> {
+  // One class can't be confused with anything.
+  require @rosters[list].rotation.size() >= 2
+
   roster = @rosters[list]
   roster.rotation.first(count).map(member => roster.classes[member.id])
 }
