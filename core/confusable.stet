@@ -63,7 +63,11 @@ pub fn Confusable.next_list(edit self) -> Size? {
   @owed += @percent
   if @owed <= 0 { return none }
   @owed -= 100
+  @due_list()
+}
 
+// The list that's due soonest, of those that still have two usable classes.
+pub fn Confusable.due_list(edit self) -> Size? {
   while @rotation.first(1) is [list] {
     if @rosters[list.id].rotation.size() >= 2 { return list.id }
     @rotation.retire(list.id)

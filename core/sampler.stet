@@ -160,7 +160,7 @@ pub fn Sampler.episode(edit self, shape: Shape) -> Episode {
   @need_classes(shape.classes)
   quota = Quota { examples: shape.examples, questions: shape.questions }
   var budget = Budget { dead_ends: @search_limit }
-  list = if shape.classes >= 2 { @confusable.next_list() } else { none }
+  var list = if shape.classes >= 2 { @confusable.next_list() } else { none }
   while @usable() >= shape.classes {
     if @search(list, shape.classes, quota, edit budget) is some(draft) {
       // Otherwise a class's place would show how much it had been used.
@@ -173,6 +173,7 @@ pub fn Sampler.episode(edit self, shape: Shape) -> Episode {
     @excluded.push(@catalog.misfit(first))
     @classes.retire(first)
     @confusable.retire(first)
+    if list is not none { list = @confusable.due_list() }
   }
 
   fail SourcesClash { needed: shape.classes }
