@@ -6,13 +6,17 @@
 - **What are the sides of a pair or a triplet?** A pair is one example and one question. A triplet's anchor is its question, and its positive and negative are its examples, so those two may share a source.
 - **May a class with one source be a triplet's negative, or half of an unlike pair?** Taken as no. The spec excludes a class that can't fill both sides, and makes no exception.
 - **What should a list of easily confused classes do?** Taken as: put them in the same trial. The caller sets the share of such trials, which is half by default. That uses the listed classes more than the others.
+- **Should matching pairs favor the listed classes too?** Taken as no, so a pair's class hints at its answer. With 100 classes and one list of two, guessing "differs" for just those two scores 74%. The alternative draws the same share of matching pairs from the lists, and uses classes less evenly.
+- **Should one class that the search can't settle fail the whole draw?** Taken as yes, with `SearchLimitReached`, even if the class was in earlier trials. The alternative leaves it out from then on, with a new reason, though it may fit a trial.
+- **Which comes first, even use of items, or turns on both sides?** Taken as even use. So with more questions than examples, a small source may never give a question.
+- **Should classes change sides to spare another class's items?** Taken as no: they only change to make a class fit. So a class whose large sources are shared can overuse a small one, 326 times against a share of 59 in one draw of 1,000. The alternative searches in many more trials.
 
 ## Rules that must always hold
 1. I get as many trials as I asked for, each with exactly the classes, examples and questions that I asked for, or else an error that says why not.
 2. No source is on both sides of a trial, even through two different classes.
 3. No item is in a trial twice, and each one appears under its own label.
 4. A class is only left out if it really can't be used, and I'm told why. A class that's listed as left out is in none of my trials.
-5. A rare class gets its turn as often as a common one, and no item waits forever.
+5. A rare class gets its turn as often as a common one, and no item waits forever, except as my confusable lists ask.
 6. The record of use matches the trials that I was given.
 7. The same items, request and seed give me the same trials.
 
@@ -23,7 +27,7 @@
 - A longer draw of episodes or triplets begins with the trials of a shorter one. Pairs are shuffled, so theirs differ.
 - An episode's classes are in a random order.
 - Of the two classes in a triplet or a differing pair, the one that has had fewer questions gives the question.
-- Where it has the choice, a source goes to the side on which it has had less than its share. So a small source gives anchors as well as positives.
+- Where either side could take as many of its least used items, a source goes to the side on which it has had less than its share. So a small source gives anchors as well as positives.
 - Confusable trials are spread evenly through a draw, and their number is rounded up.
 - A list with fewer than two usable classes is passed over, and if no list is left, every trial is an ordinary one. Lists have no effect on trials of one class.
 - Keeping sources apart comes before keeping a list together, so a class that clashes with the rest of its list is drawn without them.
