@@ -1,0 +1,67 @@
+// Tests that a matcher which only recognizes classes, and compares nothing, can't beat chance.
+import ../episodes { Item, Options, Pair, Triplet, draw_pairs, draw_triplets }
+import ./helpers { unrelated_items }
+
+// Class 0 is easily confused with each of the other four.
+const hub: List<List<Text>> = [["0", "1"], ["0", "2"], ["0", "3"], ["0", "4"]]
+
+fn four_of_each(classes: Size) -> List<Item> { unrelated_items(List.filled(classes, 4)) }
+
+// How many of these positions each class has, in a collection from `four_of_each`.
+fn by_class(positions: [Size], items: [Item]) -> List<Int> {
+  var counts = List.filled(items.size / 4, 0)
+  for at in positions { counts[at / 4] += 1 }
+  counts
+}
+
+// Each of these has a count for each class. `questions` and `examples` are of the differing pairs.
+data PairCounts { matching: List<Int>, questions: List<Int>, examples: List<Int> }
+
+fn PairCounts.of(pairs: [Pair], items: [Item]) -> PairCounts {
+  differing = pairs.filter(pair => not pair.is_match)
+  PairCounts {
+    matching: by_class(pairs.filter(pair => pair.is_match).map(pair => pair.question), items),
+    questions: by_class(differing.map(pair => pair.question), items),
+    examples: by_class(differing.map(pair => pair.example), items),
+  }
+}
+
+data TripletCounts { anchors: List<Int>, negatives: List<Int> }
+
+fn TripletCounts.of(triplets: [Triplet], items: [Item]) -> TripletCounts {
+  TripletCounts {
+    anchors: by_class(triplets.map(triplet => triplet.anchor), items),
+    negatives: by_class(triplets.map(triplet => triplet.negative), items),
+  }
+}
+
+fn expect_about(counts: [Int], expected: [Int]) {
+  expect counts.size == expected.size
+  for class, count in counts { expect (count - expected[class]).abs() <= 5 }
+}
+
+test "a class that's in every list is the anchor as often as the negative" {
+  items = four_of_each(5)
+  options = Options { seed: each(0..10), confusable: hub, confusable_percent: 100 }
+  drawn = draw_triplets(items, 1_000, options)
+  counts = TripletCounts.of(drawn.trials, items)
+  expect_about(counts.anchors, [500, 125, 125, 125, 125])
+  expect_about(counts.negatives, [500, 125, 125, 125, 125])
+  expect drawn.usage.confusable_trials == [250, 250, 250, 250]
+}
+
+test "a class that's in every list gives as many differing questions as examples" {
+  items = four_of_each(5)
+  options = Options { seed: each(0..10), confusable: hub, confusable_percent: 100 }
+  counts = PairCounts.of(draw_pairs(items, 1_000, 1_000, options).trials, items)
+  expect_about(counts.questions, [500, 125, 125, 125, 125])
+  expect_about(counts.examples, [500, 125, 125, 125, 125])
+}
+
+test "the only class that's in no list gives as many differing questions as examples" {
+  items = four_of_each(3)
+  options = Options { seed: each(0..10), confusable: [["0", "1"]], confusable_percent: 70 }
+  counts = PairCounts.of(draw_pairs(items, 1_000, 1_000, options).trials, items)
+  expect counts.questions[2] + counts.examples[2] == 300
+  expect_about(counts.questions, [425, 425, 150])
+}
