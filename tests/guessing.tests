@@ -1,4 +1,5 @@
 // Tests that a matcher which only recognizes classes, and compares nothing, can't beat chance.
+import random { Rng }
 import ../episodes { Item, Options, Pair, Triplet, draw_pairs, draw_triplets }
 import ./helpers { unrelated_items }
 
@@ -64,4 +65,45 @@ test "the only class that's in no list gives as many differing questions as exam
   counts = PairCounts.of(draw_pairs(items, 1_000, 1_000, options).trials, items)
   expect counts.questions[2] + counts.examples[2] == 300
   expect_about(counts.questions, [425, 425, 150])
+}
+
+// Up to five lists of any length, which may overlap or repeat, at any share.
+fn any_options(classes: Size, edit rng: Rng) -> Options {
+  labels = List.filled_by(classes, label => "{label}")
+  confusable = List.filled_by(rng.below(6), _ => {
+    rng.sample(labels, rng.between(1, if rng.chance(0.5) { 2 } else { classes }))
+  })
+
+  confusable_percent = if rng.chance(0.2) { 100 } else { rng.between(0, 100) }
+  Options { seed: rng.below(1_000_000), confusable, confusable_percent }
+}
+
+// The share of right answers for a matcher that knows how often each class had each of two answers,
+// and gives the likelier one. The two answers weigh the same.
+fn best_guess(yes: [Int], no: [Int]) -> F64 {
+  var score = 0.0
+  for class, count in yes {
+    score += max(F64(count) / F64(yes.sum()), F64(no[class]) / F64(no.sum())) / 2.0
+  }
+
+  score
+}
+
+expect best_guess([1, 3], [10, 30]) == 0.5 and best_guess([1, 0], [1, 1]) == 0.75
+
+type Classes = Int where 2 <= it <= 10
+
+test "a class doesn't tell which side it's on, whatever the lists" (classes: Classes, seed: Int) {
+  var rng = random.new(seed)
+  items = four_of_each(classes)
+  options = any_options(classes, edit rng)
+  count = 50 * classes + rng.below(50)
+
+  triplets = TripletCounts.of(draw_triplets(items, count, options).trials, items)
+  expect best_guess(triplets.anchors, triplets.negatives) <= 0.52
+  expect_about(triplets.anchors, triplets.negatives)
+
+  pairs = PairCounts.of(draw_pairs(items, rng.below(100), count, options).trials, items)
+  expect best_guess(pairs.questions, pairs.examples) <= 0.52
+  expect_about(pairs.questions, pairs.examples)
 }
