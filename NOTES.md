@@ -26,7 +26,7 @@
 - A draw of no trials still lists the classes that can't fill both sides, and doesn't fail for lack of classes.
 - A longer draw of episodes or triplets begins with the trials of a shorter one. Pairs are shuffled, so theirs differ.
 - An episode's classes are in a random order.
-- Of the two classes in a triplet or a differing pair, the one that has had fewer questions gives the question.
+- Of the two classes in a triplet, the anchor goes to the one whose anchors are further behind its negatives, and a tie is settled at random. A differing pair's question goes the same way, by its classes' differing questions and examples.
 - Where either side could take as many of its least used items, a source goes to the side on which it has had less than its share. So a small source gives anchors as well as positives.
 - Confusable trials are spread evenly through a draw, and their number is rounded up.
 - A list with fewer than two usable classes is passed over, and if no list is left, every trial is an ordinary one. Lists have no effect on trials of one class.

@@ -69,6 +69,9 @@ pub type Sampler {
   confusable: Confusable,
   stocks: List<Stock>,
   classes: Rotation,
+
+  // For each class, how many more times it has been the first of a `contrast` than the second.
+  leads: List<Int>,
   search_limit: Positive,
   rng: Rng,
 }
@@ -130,6 +133,7 @@ pub fn Sampler.new(
 
   confusable =
     Confusable.new(options.confusable, options.confusable_percent, catalog, classes, edit rng)
+  leads = List.filled(catalog.classes.size, 0)
   Sampler {
     catalog,
     examples: proof_only(examples),
@@ -138,6 +142,7 @@ pub fn Sampler.new(
     confusable,
     stocks,
     classes,
+    leads,
     search_limit: options.search_limit,
     rng,
   }
@@ -198,13 +203,15 @@ pub fn Sampler.contrast(edit self, quota: Quota) -> Episode {
   list = @confusable.next_list()
   candidates = @candidates(list, 2)
 
-  // The question goes to the class that has had fewer, so that no class is only ever the wrong
-  // answer.
+  // Each class has to be on both sides about equally, however many trials it's in, or it would give
+  // the answer away. A tie is settled at random, so that being less used doesn't decide a side.
   var asked = candidates[0], other = candidates[1]
-  if @stocks[other].dealt.questions < @stocks[asked].dealt.questions {
+  if @leads[other] < @leads[asked] or (@leads[other] == @leads[asked] and @rng.chance(0.5)) {
     swap(edit asked, edit other)
   }
 
+  @leads[asked] += 1
+  @leads[other] -= 1
   @deal_without_search([(asked, quota), (other, Quota { examples: 1, questions: 0 })], list)
 }
 

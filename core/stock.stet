@@ -13,7 +13,7 @@ pub type Stock {
   shared_sources: Size,
   piles: List<StockPile>,
   rotation: Rotation,
-  pub readonly dealt: Quota,  // The total of its piles'.
+  dealt: Quota,  // The total of its piles'.
 }
 
 // `dealt` counts the items that have gone to each side.

@@ -110,17 +110,19 @@ test "the confusable share of differing pairs and triplets is rounded up, and sp
   }
 }
 
-test "the class that has had fewer questions gives the anchor" (
+test "the anchor goes to the class whose anchors are further behind its negatives" (
   tags: Tags,
   lists: Lists,
   seed: Int,
 ) {
   items = items_with(tags)
-  var questions = Map.of(items, item => (item.label, 0))
+  var leads = Map.of(items, item => (item.label, 0))
   for triplet in draw_triplets(items, 30, options_with(lists, items, seed)).trials {
     asked = items[triplet.anchor].label
-    expect questions[asked] <= questions[items[triplet.negative].label]
-    questions.increment(asked)
+    other = items[triplet.negative].label
+    expect leads[asked] <= leads[other]
+    leads[asked] += 1
+    leads[other] -= 1
   }
 }
 
