@@ -1,7 +1,7 @@
 // Tests that a matcher which only recognizes classes, and compares nothing, can't beat chance.
 import random { Rng }
 import ../episodes { Item, Options, Pair, Triplet, draw_pairs, draw_triplets }
-import ./helpers { unrelated_items }
+import ./helpers { items_of, unrelated_items }
 
 // Class 0 is easily confused with each of the other four.
 const hub: List<List<Text>> = [["0", "1"], ["0", "2"], ["0", "3"], ["0", "4"]]
@@ -51,20 +51,67 @@ test "a class that's in every list is the anchor as often as the negative" {
   expect drawn.usage.confusable_trials == [250, 250, 250, 250]
 }
 
-test "a class that's in every list gives as many differing questions as examples" {
+test "a class that's in every list has as many matching pairs as differing questions or examples" {
   items = four_of_each(5)
   options = Options { seed: each(0..10), confusable: hub, confusable_percent: 100 }
   counts = PairCounts.of(draw_pairs(items, 1_000, 1_000, options).trials, items)
+  expect_about(counts.matching, [500, 125, 125, 125, 125])
   expect_about(counts.questions, [500, 125, 125, 125, 125])
   expect_about(counts.examples, [500, 125, 125, 125, 125])
 }
 
-test "the only class that's in no list gives as many differing questions as examples" {
+test "the only unlisted class has as many matching pairs as differing questions or examples" {
   items = four_of_each(3)
   options = Options { seed: each(0..10), confusable: [["0", "1"]], confusable_percent: 70 }
   counts = PairCounts.of(draw_pairs(items, 1_000, 1_000, options).trials, items)
   expect counts.questions[2] + counts.examples[2] == 300
   expect_about(counts.questions, [425, 425, 150])
+  expect_about(counts.matching, [425, 425, 150])
+}
+
+test "two listed classes among a hundred have their share of the matching pairs" {
+  items = four_of_each(100)
+  drawn = draw_pairs(items, 1_000, 1_000, Options { seed: each(0..10), confusable: [["0", "1"]] })
+  counts = PairCounts.of(drawn.trials, items)
+  for kind in [counts.matching, counts.questions, counts.examples] {
+    expect_about(kind[..2], [250, 250])
+  }
+
+  expect counts.matching[2..].all(count => 3 <= count <= 7)
+  expect drawn.usage.confusable_trials == [500]
+}
+
+test "at 100 percent, no unlisted class is in a pair of either kind" {
+  items = four_of_each(100)
+  options = Options { seed: each(0..10), confusable: [["0", "1"]], confusable_percent: 100 }
+  drawn = draw_pairs(items, 1_000, 1_000, options)
+  expect_about(PairCounts.of(drawn.trials, items).matching[..2], [500, 500])
+  expect drawn.usage.classes[2..].all(class => class.trials == 0)
+}
+
+test "matching pairs follow the lists however few differing pairs there are" {
+  items = four_of_each(10)
+  options = Options { seed: each(0..5), confusable: [["0", "1"]] }
+  counts = PairCounts.of(draw_pairs(items, 1_600, each(800, 1, 0), options).trials, items)
+  expect_about(counts.matching, [400, 400, 100, 100, 100, 100, 100, 100, 100, 100])
+}
+
+test "with no list, or a share of 0, each class has exactly its share of both kinds of pair" {
+  items = four_of_each(10)
+  options = each(Options {}, Options { confusable: [["0", "1"]], confusable_percent: 0 })
+  drawn = draw_pairs(items, 1_000, 1_000, Options { ..options, seed: each(0..5) })
+  counts = PairCounts.of(drawn.trials, items)
+  for class in 0..10 {
+    expect counts.matching[class] == 100 and counts.questions[class] + counts.examples[class] == 200
+  }
+}
+
+test "one usable class gives all the matching pairs, though it's in a list" {
+  items = items_of("0:abcd 1:eeee")
+  options = Options { seed: each(0..5), confusable: [["0", "1"]], confusable_percent: 100 }
+  drawn = draw_pairs(items, 6, 0, options)
+  expect PairCounts.of(drawn.trials, items).matching == [6, 0]
+  expect drawn.excluded.map(each => (each.label, each.reason)) == [("1", :one_source)]
 }
 
 // Up to five lists of any length, which may overlap or repeat, at any share.
