@@ -154,3 +154,67 @@ test "a class doesn't tell which side it's on, whatever the lists" (classes: Cla
   expect best_guess(pairs.questions, pairs.examples) <= 0.52
   expect_about(pairs.questions, pairs.examples)
 }
+
+test "a class doesn't tell whether its pair matches, whatever the lists" (
+  classes: Classes,
+  seed: Int,
+) {
+  var rng = random.new(seed)
+  items = four_of_each(classes)
+  options = any_options(classes, edit rng)
+  matching = 50 * classes + rng.below(1 + rng.below(500))
+  differing = 50 * classes + rng.below(1 + rng.below(500))
+  together = draw_pairs(items, matching, differing, options).trials
+  apart = draw_pairs(items, matching, 0, options).trials
+    + draw_pairs(items, 0, differing, Options { ..options, seed }).trials
+  for counts in [PairCounts.of(together, items), PairCounts.of(apart, items)] {
+    expect best_guess(counts.matching, counts.questions) <= 0.52
+    expect best_guess(counts.matching, counts.examples) <= 0.52
+  }
+}
+
+test "a class has half as many matching pairs as it would have places in differing ones" (
+  classes: Classes,
+  count: u8,
+  seed: Int,
+) {
+  var rng = random.new(seed)
+  items = four_of_each(classes)
+  options = any_options(classes, edit rng)
+  places = draw_pairs(items, 0, count, options).usage.classes.map(class => class.trials)
+  counts = PairCounts.of(draw_pairs(items, count, rng.below(3), options).trials, items)
+  expect_about(counts.matching, places.map(each => each / 2))
+}
+
+test "even a short draw takes the same share of both kinds of pair from the lists" (seed: Int) {
+  var rng = random.new(seed)
+  items = four_of_each(50)
+  count = rng.between(1, 12)
+
+  // There are enough unlisted classes to fill all the ordinary pairs.
+  options = Options { seed, confusable: [["0", "1"]], confusable_percent: rng.between(1, 100) }
+  counts = PairCounts.of(draw_pairs(items, count, count, options).trials, items)
+  expect counts.matching[..2].sum() == counts.questions[..2].sum()
+}
+
+test "classes that are in no list stay within one turn of each other" (
+  classes: Classes,
+  matching: u8,
+  count: u8,
+  seed: Int,
+) {
+  var rng = random.new(seed)
+  items = four_of_each(classes + 5)
+  options = any_options(classes, edit rng)
+  pairs = draw_pairs(items, matching, count, options)
+  for turns in [
+    PairCounts.of(pairs.trials, items).matching,
+    pairs.usage.classes.map(class => Int(class.trials)),
+    draw_triplets(items, count, options).usage.classes.map(class => Int(class.trials)),
+  ] {
+    unlisted = List
+      .filled_by(turns.size, class => class)
+      .filter(class => not options.confusable.any(list => list.has("{class}")))
+    expect unlisted.all(a => unlisted.all(b => turns[a] - turns[b] <= 1))
+  }
+}
