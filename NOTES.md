@@ -6,7 +6,6 @@
 - **What are the sides of a pair or a triplet?** A pair is one example and one question. A triplet's anchor is its question, and its positive and negative are its examples, so those two may share a source.
 - **May a class with one source be a triplet's negative, or half of an unlike pair?** Taken as no. The spec excludes a class that can't fill both sides, and makes no exception.
 - **What should a list of easily confused classes do?** Taken as: put them in the same trial. The caller sets the share of such trials, which is half by default. That uses the listed classes more than the others.
-- **Should matching pairs favor the listed classes too?** Taken as no, so a pair's class hints at its answer. With 100 classes and one list of two, guessing "differs" for just those two scores 74%. The alternative draws the same share of matching pairs from the lists, and uses classes less evenly.
 - **Should one class that the search can't settle fail the whole draw?** Taken as yes, with `SearchLimitReached`, even if the class was in earlier trials. The alternative leaves it out from then on, with a new reason, though it may fit a trial.
 - **Which comes first, even use of items, or turns on both sides?** Taken as even use. So with more questions than examples, a small source may never give a question.
 - **Should classes change sides to spare another class's items?** Taken as no: they only change to make a class fit. So a class whose large sources are shared can overuse a small one, 326 times against a share of 59 in one draw of 1,000. The alternative searches in many more trials.
@@ -28,7 +27,7 @@
 - An episode's classes are in a random order.
 - Of the two classes in a triplet, the anchor goes to the one whose anchors are further behind its negatives, and a tie is settled at random. A differing pair's question goes the same way, by its classes' differing questions and examples.
 - Where either side could take as many of its least used items, a source goes to the side on which it has had less than its share. So a small source gives anchors as well as positives.
-- Confusable trials are spread evenly through a draw, and their number is rounded up.
+- Confusable trials are spread evenly through a draw, and their number is rounded up. The same share of the matching pairs is of a list's class, and is rounded up separately.
 - A list with fewer than two usable classes is passed over, and if no list is left, every trial is an ordinary one. Lists have no effect on trials of one class.
 - Keeping sources apart comes before keeping a list together, so a class that clashes with the rest of its list is drawn without them.
 - One choice of classes first gets a hundredth of `search_limit`. If that doesn't settle it, the trial takes other classes, and nothing is excluded for it. If no others will do, each choice gets a tenth, and then all that's left.

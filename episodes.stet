@@ -115,7 +115,7 @@ pub fn draw(
 }
 
 // Draws pairs of an example and a question, in a random order. `matching` of them have one class,
-// and `differing` have two.
+// and `differing` have two. Confusable lists favor the same classes in both kinds.
 pub fn draw_pairs(
   items: [Item],
   matching: Size,
@@ -155,8 +155,7 @@ pub fn draw_pairs(
   if differing > 0 { sampler.need_classes(2) }
 
   // Each kind has a run of its own, so that each goes round all the classes.
-  var episodes = List<Episode>()
-  for _ in 0..matching { episodes.push(sampler.single()) }
+  var episodes = sampler.singles(matching)
   for _ in 0..differing {
     episodes.push(sampler.contrast(Quota { examples: 0, questions: 1 }))
   }

@@ -90,6 +90,21 @@ pub fn Rotation.retire(edit self, id: Size) {
   if @queue.remove((@members[id].due(), id)) is none { panic("a retired member has no turns") }
 }
 
+// Decides which of two members goes first, so that each is first about as often as second, however
+// many turns it has. A member's lead is how many more times it has been first.
+pub type Seesaw { leads: List<Int> }
+
+pub fn Seesaw.new(members: Size) -> Seesaw { Seesaw { leads: List.filled(members, 0) } }
+
+// A tie is settled at random, so that the order of the arguments decides nothing.
+pub fn Seesaw.order(edit self, a: Size, b: Size, edit rng: Rng) -> (Size, Size) {
+  is_a_first = if @leads[a] == @leads[b] { rng.chance(0.5) } else { @leads[a] < @leads[b] }
+  (first, second) = if is_a_first { (a, b) } else { (b, a) }
+  @leads[first] += 1
+  @leads[second] -= 1
+  (first, second)
+}
+
 // Deals items as from a deck of cards, which is shuffled again when it runs out.
 pub type Deck { cards: List<Size>, next: Size }
 

@@ -45,3 +45,14 @@ test "a deck deals its cards evenly, and none twice in a hand" (hands: List<Few>
     expect uses.all(a => uses.all(b => a - b <= 1))
   }
 }
+
+test "two members take turns to go first, and either may start" {
+  var rng = random.new(1), seesaw = Seesaw.new(2), starts = 0
+  for _ in 0..100 {
+    (first, second) = seesaw.order(0, 1, edit rng)
+    expect seesaw.order(0, 1, edit rng) == (second, first)
+    if first == 0 { starts += 1 }
+  }
+
+  expect 35 <= starts <= 65
+}

@@ -4,7 +4,7 @@ import ./catalog { Catalog, Exclusion, Item, Positive, are_exclusions_of, is_lis
 import ./collection { class_of, fills_both_sides, has_every_label, labels_in, usable_classes }
 import ./confusable { Confusable, Percent }
 import ./draft { Draft }
-import ./rotation { Rotation }
+import ./rotation { Rotation, Seesaw }
 import ./sides { Budget, Quota }
 import ./stock { Stock }
 import ./trial { Episode, Shape }
@@ -69,9 +69,7 @@ pub type Sampler {
   confusable: Confusable,
   stocks: List<Stock>,
   classes: Rotation,
-
-  // For each class, how many more times it has been the first of a `contrast` than the second.
-  leads: List<Int>,
+  sides: Seesaw,  // Of the classes in each `contrast`.
   search_limit: Positive,
   rng: Rng,
 }
@@ -133,7 +131,7 @@ pub fn Sampler.new(
 
   confusable =
     Confusable.new(options.confusable, options.confusable_percent, catalog, classes, edit rng)
-  leads = List.filled(catalog.classes.size, 0)
+  sides = Seesaw.new(catalog.classes.size)
   Sampler {
     catalog,
     examples: proof_only(examples),
@@ -142,7 +140,7 @@ pub fn Sampler.new(
     confusable,
     stocks,
     classes,
-    leads,
+    sides,
     search_limit: options.search_limit,
     rng,
   }
@@ -184,13 +182,40 @@ pub fn Sampler.episode(edit self, shape: Shape) -> Episode {
   fail SourcesClash { needed: shape.classes }
 }
 
-// Draws one class, with one example and one question. The sampler has to have been made for those.
-pub fn Sampler.single(edit self) -> Episode {
-  claim succeeds == (@usable() >= 1)
+// Draws `count` trials of one class, with one example and one question. The sampler has to have
+// been made for those. The classes get the same shares of them as of the places in a run of
+// `contrast`, or a class would show which kind of trial it's in.
+pub fn Sampler.singles(edit self, count: Size) -> List<Episode> {
+  claim succeeds == (count == 0 or @usable() >= 1)
+  claim if succeeds { result.size == count }
+  claim if fails TooFewClasses(few) {
+    few.needed == 1 and few.usable == @usable() and few.excluded == @excluded
+  }
+
   claim @usable() == (old self).usable() and @excluded == old @excluded
 
-  @need_classes(1)
-  @deal_without_search([(@candidates(none, 1)[0], Quota { examples: 1, questions: 1 })], none)
+  @need_classes(min(count, 1))
+
+  // These are copies, so that the contrasts still have their whole share of the lists.
+  var confusable = copy @confusable, sides = copy @sides
+  var episodes = List<Episode>(), waiting = List<Size>()
+  for _ in 0..count {
+    class = if confusable.next_list() is some(list) {
+      // It's the class that would give a contrast's question.
+      due = confusable.first(list, 2)
+      confusable.advance(list, due, edit @rng)
+      sides.order(due[0], due[1], edit @rng).0
+    } else {
+      // These are chosen two at a time, since a class can only fill one of a contrast's places,
+      // however far the lists have left it behind. Both get a trial, so none loses its turn.
+      if waiting.is_empty() { waiting = @candidates(none, 2) }
+      waiting.remove(0)
+    }
+
+    episodes.push(@deal_without_search([(class, Quota { examples: 1, questions: 1 })], none))
+  }
+
+  episodes
 }
 
 // Draws two classes. The first fills `quota`, which has one question and at most one example, and
@@ -204,14 +229,8 @@ pub fn Sampler.contrast(edit self, quota: Quota) -> Episode {
   candidates = @candidates(list, 2)
 
   // Each class has to be on both sides about equally, however many trials it's in, or it would give
-  // the answer away. A tie is settled at random, so that being less used doesn't decide a side.
-  var asked = candidates[0], other = candidates[1]
-  if @leads[other] < @leads[asked] or (@leads[other] == @leads[asked] and @rng.chance(0.5)) {
-    swap(edit asked, edit other)
-  }
-
-  @leads[asked] += 1
-  @leads[other] -= 1
+  // the answer away.
+  (asked, other) = @sides.order(candidates[0], candidates[1], edit @rng)
   @deal_without_search([(asked, quota), (other, Quota { examples: 1, questions: 0 })], list)
 }
 

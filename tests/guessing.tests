@@ -173,6 +173,19 @@ test "a class doesn't tell whether its pair matches, whatever the lists" (
   }
 }
 
+// A short draw over few classes is the hardest, since it stops partway through the lists' turns.
+test "twenty lists over a few classes stay within the limit in the shortest draw" {
+  classes = each(2..=5)
+  var rng = random.new(each(0..50))
+  items = four_of_each(classes)
+  labels = List.filled_by(classes, label => "{label}")
+  confusable = List.filled_by(20, _ => rng.sample(labels, rng.between(2, classes)))
+  options = Options { seed: rng.below(1_000_000), confusable, confusable_percent: 100 }
+  counts = PairCounts.of(draw_pairs(items, 50 * classes, 50 * classes, options).trials, items)
+  expect best_guess(counts.matching, counts.questions) <= 0.52
+  expect best_guess(counts.matching, counts.examples) <= 0.52
+}
+
 test "a class has half as many matching pairs as it would have places in differing ones" (
   classes: Classes,
   count: u8,
@@ -191,10 +204,15 @@ test "even a short draw takes the same share of both kinds of pair from the list
   items = four_of_each(50)
   count = rng.between(1, 12)
 
-  // There are enough unlisted classes to fill all the ordinary pairs.
   options = Options { seed, confusable: [["0", "1"]], confusable_percent: rng.between(1, 100) }
   counts = PairCounts.of(draw_pairs(items, count, count, options).trials, items)
-  expect counts.matching[..2].sum() == counts.questions[..2].sum()
+  listed = counts.questions[..2].sum()
+  if listed == 1 {
+    // One matching pair leaves the list's other class unused, so an ordinary pair may take it.
+    expect counts.matching[..2].max() == 1
+  } else {
+    expect counts.matching[..2].sum() == listed
+  }
 }
 
 test "classes that are in no list stay within one turn of each other" (
