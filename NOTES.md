@@ -1,14 +1,7 @@
 # Notes
 
 ## Open questions about the spec
-- **Does "no source on both sides" reach across classes?** Taken as yes. If one recording holds a wren and a robin, it can't give a wren example and a robin question in one trial. So classes that are each usable may still be unable to share a trial.
-- **Are the numbers of examples and questions for each class, or for the trial?** Taken as for each class, as in "5-way 1-shot".
-- **What are the sides of a pair or a triplet?** A pair is one example and one question. A triplet's anchor is its question, and its positive and negative are its examples, so those two may share a source.
-- **May a class with one source be a triplet's negative, or half of an unlike pair?** Taken as no. The spec excludes a class that can't fill both sides, and makes no exception.
-- **What should a list of easily confused classes do?** Taken as: put them in the same trial. The caller sets the share of such trials, which is half by default. That uses the listed classes more than the others.
-- **Should one class that the search can't settle fail the whole draw?** Taken as yes, with `SearchLimitReached`, even if the class was in earlier trials. The alternative leaves it out from then on, with a new reason, though it may fit a trial.
-- **Which comes first, even use of items, or turns on both sides?** Taken as even use. So with more questions than examples, a small source may never give a question.
-- **Should classes change sides to spare another class's items?** Taken as no: they only change to make a class fit. So a class whose large sources are shared can overuse a small one, 326 times against a share of 59 in one draw of 1,000. The alternative searches in many more trials.
+None.
 
 ## Rules that must always hold
 1. I get as many trials as I asked for, each with exactly the classes, examples and questions that I asked for, or else an error that says why not.
@@ -18,8 +11,19 @@
 5. A rare class gets its turn as often as a common one, and no item waits forever, except as my confusable lists ask.
 6. The record of use matches the trials that I was given.
 7. The same items, request and seed give me the same trials.
+8. Knowing only the class of one item doesn't tell me whether its pair matches, or whether it's a triplet's positive or negative. README.md says how close to chance that is.
+9. In pairs and triplets, a usable class that's in no list gets its turn as often as any other such class.
 
 ## Other rules
+- Sources are kept apart across classes. If one recording holds a wren and a robin, it can't give a wren example and a robin question in one trial. So classes that are each usable may still be unable to share a trial.
+- The numbers of examples and questions are for each class, as in "5-way 1-shot".
+- A pair is one example and one question. A triplet's anchor is its question, and its positive and negative are its examples, so those two may share a source.
+- A class with one source is excluded even as a triplet's negative, or as half of a differing pair.
+- A list of easily confused classes puts them in the same trial. The caller sets the share of such trials, which is half by default. That uses the listed classes more than the others.
+- Matching pairs are spread over the classes as the places in that many differing pairs would be, however few differing pairs are asked for.
+- One class that the search can't settle fails the whole draw with `SearchLimitReached`, even if the class was in earlier trials.
+- Even use of items comes before turns on both sides. So with more questions than examples, a small source may never give a question.
+- Classes only change sides to make a class fit, and never to spare another's items. So a class whose large sources are shared can overuse a small one.
 - Classes are used evenly before items are, so a rare class's items are used more often than a common one's. Sources aren't evened out, and only reported.
 - A class is only found to fit no trial when its turn comes. Until then it's listed as usable, with no trials.
 - A draw of no trials still lists the classes that can't fill both sides, and doesn't fail for lack of classes.
@@ -27,8 +31,8 @@
 - An episode's classes are in a random order.
 - Of the two classes in a triplet, the anchor goes to the one whose anchors are further behind its negatives, and a tie is settled at random. A differing pair's question goes the same way, by its classes' differing questions and examples.
 - Where either side could take as many of its least used items, a source goes to the side on which it has had less than its share. So a small source gives anchors as well as positives.
-- Confusable trials are spread evenly through a draw, and their number is rounded up. The same share of the matching pairs is of a list's class, and is rounded up separately.
-- A list with fewer than two usable classes is passed over, and if no list is left, every trial is an ordinary one. Lists have no effect on trials of one class.
+- Confusable trials are spread evenly through a draw, and their number is rounded up. The same share of the matching pairs comes from the lists, and is rounded up separately.
+- A list with fewer than two usable classes is passed over, and if no list is left, every trial is an ordinary one. Lists have no effect on episodes of one class.
 - Keeping sources apart comes before keeping a list together, so a class that clashes with the rest of its list is drawn without them.
 - One choice of classes first gets a hundredth of `search_limit`. If that doesn't settle it, the trial takes other classes, and nothing is excluded for it. If no others will do, each choice gets a tenth, and then all that's left.
 - An empty source is a source like any other, so all the items that have it count as one source.
