@@ -206,13 +206,24 @@ test "even a short draw takes the same share of both kinds of pair from the list
 
   options = Options { seed, confusable: [["0", "1"]], confusable_percent: rng.between(1, 100) }
   counts = PairCounts.of(draw_pairs(items, count, count, options).trials, items)
-  listed = counts.questions[..2].sum()
-  if listed == 1 {
-    // One matching pair leaves the list's other class unused, so an ordinary pair may take it.
-    expect counts.matching[..2].max() == 1
-  } else {
-    expect counts.matching[..2].sum() == listed
+
+  // The list's first matching pair leaves its other class unused, so one ordinary pair may take it.
+  expect 0 <= counts.matching[..2].sum() - counts.questions[..2].sum() <= 1
+}
+
+test "many short draws don't add up to a class that gives the answer away" {
+  items = four_of_each(50)
+  (count, confusable_percent) = each((1, 50), (2, 50), (8, 14), (10, 50))
+  var matching = [0; 2], differing = [0; 2]
+  for seed in 0..300 {
+    options = Options { seed, confusable: [["0", "1"]], confusable_percent }
+    for pair in draw_pairs(items, count, count, options).trials {
+      is_listed = items[pair.question].label is "0" | "1"
+      if pair.is_match { matching[Int(is_listed)] += 1 } else { differing[Int(is_listed)] += 1 }
+    }
   }
+
+  expect best_guess(matching, differing) <= 0.52
 }
 
 test "classes that are in no list stay within one turn of each other" (
