@@ -1,7 +1,8 @@
 # Notes
 
 ## Open questions about the spec
-None.
+- May `TooFewClasses` and `SearchLimitReached` be reworded? Their messages speak of "a trial", even from `hold_out`. They're left alone, since new words would change what the draws print, and a new field would break callers' patterns.
+- Does "every class has every source equally" cover sources of different sizes, as when one writer wrote every letter three times and another once? It's taken to mean that a class has the same number of items from each source. Other collections follow the README's rule, which comes close to proportion, but not always closest.
 
 ## Rules that must always hold
 1. I get as many trials as I asked for, each with exactly the classes, examples and questions that I asked for, or else an error that says why not.
@@ -10,9 +11,11 @@ None.
 4. A class is only left out if it really can't be used, and I'm told why. A class that's listed as left out is in none of my trials.
 5. A rare class gets its turn as often as a common one, and no item waits forever, except as my confusable lists ask.
 6. The record of use matches the trials that I was given.
-7. The same items, request and seed give me the same trials.
+7. The same items, request and seed give me the same trials, or the same sets.
 8. Knowing only the class of one item doesn't tell me whether its pair matches, or whether it's a triplet's positive or negative. README.md says how close to chance that is.
 9. In pairs and triplets, a usable class that's in no list gets its turn as often as any other such class.
+10. When I hold out sets, no class and no source is in two of them.
+11. Every item is in exactly one set, or is listed as left out with a true reason.
 
 ## Other rules
 - Sources are kept apart across classes. If one recording holds a wren and a robin, it can't give a wren example and a robin question in one trial. So classes that are each usable may still be unable to share a trial.
@@ -36,3 +39,6 @@ None.
 - Keeping sources apart comes before keeping a list together, so a class that clashes with the rest of its list is drawn without them.
 - One choice of classes first gets a hundredth of `search_limit`. If that doesn't settle it, the trial takes other classes, and nothing is excluded for it. If no others will do, each choice gets a tenth, and then all that's left.
 - An empty source is a source like any other, so all the items that have it count as one source.
+- A set's labels are in the order in which they first appear among all the items. So are `hold_out`'s exclusions, whatever their reasons.
+- Lists that share a usable class are held out together or not at all. A list's classes that aren't held out join the rest, or are excluded, one by one.
+- If the numbers to hold out add up to more than an Int can hold, `TooFewClasses` gives the largest Int as `needed`.
