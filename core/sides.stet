@@ -68,6 +68,36 @@ pub type Verdict = divided(Sides) | impossible | undecided
 // The number of dead ends that a search may still meet.
 pub data Budget { dead_ends: Int } where dead_ends >= 0
 
+pub data OutOfDeadEnds {}
+
+// Counts one dead end, for a search that has nothing to return once they've run out.
+pub fn Budget.spend(edit self) {
+  if @dead_ends == 0 { fail OutOfDeadEnds {} }
+  @dead_ends -= 1
+}
+
+// Starts a search again and again, with twice as many dead ends each time, so that one bad early
+// choice can't use them all up. `attempt` is given the number of earlier attempts.
+pub fn Budget.restarting<T: Owned>(
+  edit self,
+  attempt: fn(Int, edit Budget) -> T fails OutOfDeadEnds,
+) -> T fails OutOfDeadEnds {
+  var earlier = 0, allowance = 50
+  loop {
+    var own = Budget { dead_ends: min(allowance, @dead_ends) }
+    @dead_ends -= own.dead_ends
+    answer = attempt(earlier, edit own) catch problem {
+      if @dead_ends == 0 { fail problem }
+      earlier += 1
+      allowance *= 2
+      continue
+    }
+
+    @dead_ends += own.dead_ends
+    return answer
+  }
+}
+
 // Looks for sides that meet every demand. Sources that aren't needed are left without one.
 pub fn divide(demands: [Demand], edit budget: Budget) -> Verdict {
   var search = Search { sides: Map(), choices: [] }
