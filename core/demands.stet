@@ -1,0 +1,82 @@
+// What each usable class needs of the sources that it shares with others, so that it can fill both
+// sides within one set.
+import random { Rng }
+import ./catalog { Catalog, Positive }
+import ./split
+
+// The number of items that a class has from a source, seen from either end.
+pub data Stake { source: Size, size: Size }
+pub data User { class: Size, size: Size }
+
+pub data Need {
+  own: List<Size> = [],      // The sizes of the sources that no other usable class has.
+  shared: List<Stake> = [],  // Largest first. It's empty if the class's own sources are enough.
+  largest: Size = 0,
+}
+
+pub type Demands {
+  pub readonly classes: List<Need>,
+  pub readonly users: List<List<User>>,  // For each source, the classes whose `shared` has it.
+  examples: Positive,
+  questions: Positive,
+}
+
+// `rng` decides which of a class's equally good sources are tried first.
+pub fn Demands.new(
+  catalog: Catalog,
+  usable: [Size],
+  examples: Positive,
+  questions: Positive,
+  edit rng: Rng,
+) -> Demands {
+  var user_counts = List.filled(catalog.sources.size, 0)
+  for class in usable {
+    for pile in catalog.classes[class].piles { user_counts[pile.source] += 1 }
+  }
+
+  var ranks = List.filled_by(catalog.sources.size, source => source)
+  rng.shuffle(edit ranks)
+
+  var classes = List.filled(catalog.classes.size, Need {})
+  var users = List.filled(catalog.sources.size, List<User>())
+  for class in usable {
+    // One side can't use more of a source than this.
+    stakes = catalog.classes[class].piles.map(pile => {
+      Stake { source: pile.source, size: min(pile.items.size, max(examples, questions)) }
+    })
+
+    own = stakes.filter(stake => user_counts[stake.source] == 1).map(stake => stake.size)
+    var shared = stakes.filter(stake => user_counts[stake.source] > 1)
+    if split.can_fill(own, examples, questions) { shared.clear() }
+    shared.sort_by(stake => (-stake.size, ranks[stake.source]))
+    for stake in shared { users[stake.source].push(User { class, size: stake.size }) }
+
+    largest = stakes.map(stake => stake.size).max() else panic("a class has items")
+    classes[class] = Need { own, shared, largest }
+  }
+
+  Demands { classes, users, examples, questions }
+}
+
+// The items that a class has beyond what both sides need, if it has just some of its shared
+// sources.
+pub fn Demands.spare(self, class: Size, has_source: fn(Size) -> Bool) -> Int {
+  need = @classes[class]
+  shared = need.shared.sum(stake => if has_source(stake.source) { stake.size } else { 0 })
+  need.own.sum() + shared - @examples - @questions
+}
+
+// Whether a class with this many spare items can fill both sides, or none if that depends on how
+// its sources divide. Filling one side first wastes less than one source.
+pub fn Demands.is_surely_met(self, class: Size, spare: Int) -> Bool? {
+  if spare < 0 { false } else if spare >= @classes[class].largest - 1 { true } else { none }
+}
+
+// Whether a class can fill both sides, if it has just some of its shared sources.
+pub fn Demands.is_met(self, class: Size, has_source: fn(Size) -> Bool) -> Bool {
+  if @is_surely_met(class, @spare(class, has_source)) is some(answer) { return answer }
+
+  need = @classes[class]
+  shared = need.shared.filter(stake => has_source(stake.source)).map(stake => stake.size)
+  split.can_fill(need.own + shared, @examples, @questions)
+}
