@@ -50,6 +50,13 @@ pub fn Allotment.add(edit self, class: Size, set: Size, edit budget: Budget) -> 
   false
 }
 
+// The same, for several classes or none of them.
+pub fn Allotment.add_all(edit self, classes: [Size], set: Size, edit budget: Budget) -> Bool {
+  if classes.all(class => @add(class, set, edit budget)) { return true }
+  for class in classes { @remove(class) }
+  false
+}
+
 // Its set keeps the sources, until another needs them.
 pub fn Allotment.remove(edit self, class: Size) { @sets[class] = none }
 
