@@ -4,13 +4,16 @@
 //     shape = episodes.Shape { classes: 5, examples: 1, questions: 3 }
 //     drawn = episodes.draw(items, shape, 1_000)
 //
-// A trial gives each item as its position in `items`.
+// A trial gives each item as its position in `items`. `hold_out` divides the items into sets that
+// share no class and no source, to tune on one and test on another.
 
 pub module
 
-import ./core/catalog { Catalog, are_exclusions_of }
+import ./core/catalog { Catalog, are_exclusions_of, has_reason }
 import ./core/collection { has_different_ids, has_every_label, has_shared_source, usable_classes }
 import ./core/confusable
+import ./core/division
+import ./core/placement { Request }
 import ./core/sampler { Sampler }
 import ./core/sides { Quota }
 import ./core/trial
@@ -35,11 +38,18 @@ pub type SourceUsage = usage.SourceUsage
 pub type Uses = usage.Uses
 pub type Spread = usage.Spread
 
+pub type Division = division.Division
+pub type Subset = division.Subset
+pub type SetName = division.SetName
+pub type LeftOut = division.LeftOut
+pub type Loss = division.Loss
+
 pub type DuplicateId = catalog.DuplicateId
 pub type UnknownLabel = confusable.UnknownLabel
 pub type TooFewClasses = sampler.TooFewClasses
 pub type SourcesClash = sampler.SourcesClash
 pub type SearchLimitReached = sampler.SearchLimitReached
+pub type CannotHoldOut = placement.CannotHoldOut
 
 pub data Drawn<Trial> { trials: List<Trial>, excluded: List<Exclusion>, usage: Usage }
 
@@ -65,6 +75,7 @@ pub fn draw(
     are_exclusions_of(result.excluded, items, shape.examples, shape.questions)
   }
 
+  claim if succeeds { not has_reason(result.excluded, :sources_taken) }
   claim if succeeds {
     every episode in result.trials { episode.leaves_out(result.excluded) }
   }
@@ -130,6 +141,7 @@ pub fn draw_pairs(
 
   claim if succeeds { are_exclusions_of(result.excluded, items, 1, 1) }
   claim if succeeds { result.excluded.all(each => each.reason != :fits_no_trial) }
+  claim if succeeds { not has_reason(result.excluded, :sources_taken) }
   claim if succeeds {
     every pair in result.trials { pair.episode(items).leaves_out(result.excluded) }
   }
@@ -181,6 +193,7 @@ pub fn draw_triplets(items: [Item], count: Size, options: Options = Options {}) 
 
   claim if succeeds { are_exclusions_of(result.excluded, items, 1, 1) }
   claim if succeeds { result.excluded.all(each => each.reason != :fits_no_trial) }
+  claim if succeeds { not has_reason(result.excluded, :sources_taken) }
   claim if succeeds {
     every triplet in result.trials { triplet.episode(items).leaves_out(result.excluded) }
   }
@@ -211,4 +224,48 @@ pub fn draw_triplets(items: [Item], count: Size, options: Options = Options {}) 
 
   record = usage.record(episodes, sampler.catalog, sampler.excluded, options.confusable)
   Drawn { trials, excluded: sampler.excluded, usage: record }
+}
+
+// Divides the items into a held-out set for each of `counts`, with that many classes, and the rest.
+// No class and no source is in two sets, and each class can give `examples` and `questions` from
+// its own set's items.
+pub fn hold_out(
+  items: [Item],
+  examples: Positive,
+  questions: Positive,
+  counts: [Positive],
+  options: Options = Options {},
+) -> Division
+    fails DuplicateId | UnknownLabel | TooFewClasses | CannotHoldOut | SearchLimitReached {
+  classes = Catalog.of(items)
+  lists = confusable.classes_of(options.confusable, classes)
+  unfit = List.filled_by(classes.classes.size, id => classes.exclusion_for(id, examples, questions))
+  usable = List.filled_by(unfit.size, id => Size(id)).filter(id => unfit[id] is none)
+
+  needed = counts.sum(count => i128(count))
+  if needed > usable.size {
+    fail TooFewClasses {
+      needed: Int(min(needed, i128(Int.max_value()))),
+      usable: usable.size,
+      excluded: unfit.filter_map(each => each),
+    }
+  }
+
+  request = Request {
+    usable,
+    lists: lists.map(list => list.filter(id => unfit[id] is none)),
+    counts: counts.map(count => Size(count)),
+    examples,
+    questions,
+  }
+
+  placed = placement.place(request, classes, options) else fail CannotHoldOut { counts }
+  var excluded = List<Exclusion>()
+  for id, set in placed.sets {
+    if set is none {
+      excluded.push(unfit[id] else classes.misfit(id, :sources_taken))
+    }
+  }
+
+  division.assemble(placed, counts.size, excluded, items, options.confusable, classes)
 }

@@ -177,6 +177,7 @@ pub table Reason      | explanation: Str {
   one_source          | "all its items have one source, which can't be on both sides"
   sources_dont_divide | "no division of its sources gives both sides enough items"
   fits_no_trial       | "any trial with it would have a source on both sides, through another class"
+  sources_taken       | "the sources that it needs went to other classes' sets"
 }
 
 // Says why a class can't be used, or returns none if it can.
@@ -202,7 +203,7 @@ Exclusion is Shown {
 }
 
 // Whether its counts are those of its class, and its reason is the first that applies. Of
-// `fits_no_trial`, this says only that the class could fill both sides alone.
+// `fits_no_trial` and `sources_taken`, this says only that the class could fill both sides alone.
 pub spec fn Exclusion.is_true_of(self, items: [Item], examples: Int, questions: Int) -> Bool {
   opaque
   own = class_of(@label, items)
@@ -210,7 +211,7 @@ pub spec fn Exclusion.is_true_of(self, items: [Item], examples: Int, questions: 
   labels_in(items).has(@label)
     and @items == own.size
     and @sources == sources_in(own).size
-    and (@reason == :fits_no_trial) == fills_both_sides(own, examples, questions)
+    and (@reason is :fits_no_trial | :sources_taken) == fills_both_sides(own, examples, questions)
     and (@reason == :too_few_items) == (not has_enough)
     and (@reason == :one_source) == (has_enough and @sources == 1)
 }
@@ -231,6 +232,10 @@ pub spec fn are_exclusions_of(
   })
     and excluded.all_distinct(exclusion => exclusion.label)
     and every exclusion in excluded { exclusion.is_true_of(items, examples, questions) }
+}
+
+pub spec fn has_reason(excluded: [Exclusion], reason: Reason) -> Bool {
+  any exclusion in excluded { exclusion.reason == reason }
 }
 
 pub fn Class.exclusion(self, reason: Reason) -> Exclusion {
@@ -254,7 +259,7 @@ pub fn Catalog.exclusion_for(
   claim if result is some(exclusion) {
     exclusion.label == label
       and exclusion.is_true_of(@items, examples, questions)
-      and exclusion.reason != :fits_no_trial
+      and exclusion.reason is not (:fits_no_trial | :sources_taken)
   }
 
   proof counts_class(self, id)
@@ -262,10 +267,10 @@ pub fn Catalog.exclusion_for(
   class.exclusion(try reason_to_exclude(class.sizes(), examples, questions))
 }
 
-// For a class that the search has found to fit no trial.
-pub fn Catalog.misfit(self, id: Size) -> Exclusion {
-  require id < @classes.size
-  claim result.label == @classes[id].label
+// For a class that can fill both sides alone, but that a search has found no place for.
+pub fn Catalog.misfit(self, id: Size, reason: Reason) -> Exclusion {
+  require id < @classes.size, reason is :fits_no_trial | :sources_taken
+  claim result.label == @classes[id].label and result.reason == reason
   claim every examples: Positive {
     every questions: Positive {
       if fills_both_sides(class_of(result.label, @items), examples, questions) {
@@ -277,7 +282,7 @@ pub fn Catalog.misfit(self, id: Size) -> Exclusion {
   }
 
   proof counts_class(self, id)
-  @classes[id].exclusion(:fits_no_trial)
+  @classes[id].exclusion(reason)
 }
 
 proof fn counts_class(catalog: Catalog, id: Int) {

@@ -15,6 +15,19 @@ UnknownLabel is Shown {
   }
 }
 
+// Each list's classes, by their numbers.
+pub fn classes_of(lists: [List<Text>], catalog: Catalog) -> List<List<Size>> {
+  claim succeeds == has_every_label(catalog.items, lists)
+  claim if fails UnknownLabel { label } {
+    lists.any(list => list.has(label)) and not labels_in(catalog.items).has(label)
+  }
+
+  // Ignoring a misspelled label would quietly make the test easier.
+  lists.map(list => {
+    list.map(label => catalog.class_by_label.get(label) else fail UnknownLabel { label })
+  })
+}
+
 // A list's usable classes, which take turns in its trials. The rotation's ids are positions in
 // `classes`.
 type Roster { classes: List<Size>, positions: Map<Size, Size>, rotation: Rotation }
@@ -47,9 +60,7 @@ pub fn Confusable.new(
     lists.any(list => list.has(label)) and not labels_in(catalog.items).has(label)
   }
 
-  rosters = lists.map(list => {
-    // Ignoring a misspelled label would quietly make the test easier.
-    classes = list.map(label => catalog.class_by_label.get(label) else fail UnknownLabel { label })
+  rosters = classes_of(lists, catalog).map(classes => {
     Roster.new(Set.of(classes).keys().filter(class => usable.has(class)), edit rng)
   })
 

@@ -1,6 +1,6 @@
 // Chooses the classes for each trial, starting with those that have been used least.
 import random { Rng }
-import ./catalog { Catalog, Exclusion, Item, Positive, are_exclusions_of, is_listed }
+import ./catalog { Catalog, Exclusion, Item, Positive, are_exclusions_of, has_reason, is_listed }
 import ./collection { class_of, fills_both_sides, has_every_label, labels_in, usable_classes }
 import ./confusable { Confusable, Percent }
 import ./draft { Draft }
@@ -16,12 +16,12 @@ pub data Options {
   confusable: List<List<Text>> = [],
   confusable_percent: Percent = 50,
 
-  // How many dead ends the search for one trial may meet. Only classes that share sources, and have
-  // few items to spare, lead to any.
+  // How many dead ends the search for one trial may meet, or a whole call of `hold_out`. In a
+  // trial, only classes that share sources, and have few items to spare, lead to any.
   search_limit: Positive = 100_000,
 }
 
-// Fewer classes can fill both sides than a trial needs.
+// Fewer classes can fill both sides than a trial needs, or than are to be held out.
 pub data TooFewClasses { needed: Int, usable: Size, excluded: List<Exclusion> }
 
 pub spec fn TooFewClasses.is_true_of(
@@ -34,12 +34,14 @@ pub spec fn TooFewClasses.is_true_of(
   @needed == classes
     and @usable == usable_classes(items, examples, questions)
     and are_exclusions_of(@excluded, items, examples, questions)
+    and not has_reason(@excluded, :sources_taken)
 }
 
 // There are enough usable classes, but every choice of them would put a source on both sides.
 pub data SourcesClash { needed: Int }
 
-// The search found no trial that has this class, though there may be one.
+// The search found no trial that has this class, though there may be one. From `hold_out`, the sets
+// weren't settled, and this class is in the largest group of linked ones.
 pub data SearchLimitReached { label: Text, search_limit: Int }
 
 TooFewClasses is Shown {
@@ -74,6 +76,7 @@ pub type Sampler {
   rng: Rng,
 }
   claim are_exclusions_of(@excluded, @catalog.items, @examples, @questions)
+  claim not has_reason(@excluded, :sources_taken)
   // Each class is either in the rotation or excluded, and never both.
   claim every id, class in @catalog.classes {
     @classes.is_active(id) != is_listed(class.label, @excluded)
@@ -173,7 +176,7 @@ pub fn Sampler.episode(edit self, shape: Shape) -> Episode {
     }
 
     first = @candidates(list, 1)[0]
-    @excluded.push(@catalog.misfit(first))
+    @excluded.push(@catalog.misfit(first, :fits_no_trial))
     @classes.retire(first)
     @confusable.retire(first)
     if list is not none { list = @confusable.due_list() }

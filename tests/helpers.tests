@@ -1,4 +1,4 @@
-import ../episodes { Episode, Item }
+import ../episodes { Division, Episode, Item, Subset }
 
 // Each class is a label, a colon, and a letter for each item's source, as in "wren:aab".
 pub fn items_of(classes: Str) -> List<Item> {
@@ -29,4 +29,21 @@ pub fn labels(episode: Episode) -> List<Text> { episode.classes.map(part => part
 
 pub fn trials_with(label: Str, trials: [Episode]) -> Int {
   trials.count(episode => episode.classes.any(part => part.label == label))
+}
+
+// The held-out sets, and then the rest.
+pub fn sets_of(division: Division) -> List<Subset> { division.held_out + [division.rest] }
+
+pub fn sources_of(set: Subset) -> List<Text> { Set.of(set.items.map(item => item.source)).keys() }
+
+// Each class has an item from each of its sources.
+pub fn items_from(sources_by_class: [List<Int>]) -> List<Item> {
+  var items = List<Item>()
+  for class, sources in sources_by_class {
+    for source in sources {
+      items.push(Item { id: "{items.size}", label: "{class}", source: "{source}" })
+    }
+  }
+
+  items
 }

@@ -1,18 +1,7 @@
 // Draws from collections that are too large for the model, and whose classes share their sources.
 import random
-import ../episodes { Item, Shape, draw }
-
-// Each class has an item from each of its sources.
-fn items_from(sources_by_class: [List<Int>]) -> List<Item> {
-  var items = List<Item>()
-  for class, sources in sources_by_class {
-    for source in sources {
-      items.push(Item { id: "{items.size}", label: "{class}", source: "{source}" })
-    }
-  }
-
-  items
-}
+import ../episodes { Shape, draw }
+import ./helpers { items_from }
 
 test "when every writer wrote every letter, the items are still used evenly" {
   items = items_from(List.filled(500, List.filled_by(20, writer => writer)))

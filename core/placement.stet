@@ -1,0 +1,111 @@
+// Decides which set each usable class and each source goes to. The held-out sets are numbered from
+// 0, and the rest comes after them.
+import random { Rng }
+import ./allotment { Allotment }
+import ./catalog { Catalog, Positive }
+import ./demands { Demands }
+import ./links
+import ./packing
+import ./sampler { Options, SearchLimitReached }
+import ./selection
+import ./shares
+import ./sides { Budget, OutOfDeadEnds }
+
+// The set of each class and each source in a catalog, if it has one.
+pub data Placement { sets: List<Size?>, owners: List<Size?> }
+
+// `counts` adds up to no more than the usable classes, and `lists` has only those.
+pub data Request {
+  usable: List<Size>,
+  lists: List<List<Size>>,
+  counts: List<Size>,
+  examples: Positive,
+  questions: Positive,
+}
+
+// There are enough usable classes, but no choice of classes and sources gives these held-out sets.
+pub data CannotHoldOut { counts: List<Positive> }
+
+CannotHoldOut is Shown {
+  fn text(self) -> Text {
+    "no choice of classes and sources gives held-out sets of {@counts} classes"
+  }
+}
+
+// Returns none if there's certainly no way.
+pub fn place(request: Request, catalog: Catalog, options: Options) -> Placement?
+    fails SearchLimitReached {
+  var rng = random.new(options.seed), budget = Budget { dead_ends: options.search_limit }
+  groups = links.groups(request.usable, request.lists, catalog)
+  found = {
+    whole_groups(groups, request.counts, catalog, edit budget, edit rng)
+      else split_groups(request, catalog, edit budget, edit rng)
+  } catch OutOfDeadEnds(_) {
+    largest = groups.max_by(group => group.size) else panic("a search needs classes")
+    fail SearchLimitReached {
+      label: catalog.classes[largest[0]].label,
+      search_limit: options.search_limit,
+    }
+  }
+
+  var placement = try found
+  shares.share_out(
+    edit placement.owners,
+    placement.sets,
+    request.counts.size + 1,
+    catalog,
+    edit rng,
+  )
+  placement
+}
+
+// No source has an owner yet, since only one set has each.
+fn whole_groups(
+  groups: [List<Size>],
+  counts: [Size],
+  catalog: Catalog,
+  edit budget: Budget,
+  edit rng: Rng,
+) -> Placement? {
+  pieces = packing.pieces_of(groups.map(group => group.size))
+  plan = try packing.pack(pieces, counts, edit budget, edit rng)
+
+  var sets_by_size = Map<Size, List<Size>>()
+  for set, own in plan {
+    for size, count in own { sets_by_size.get_or_insert(size, []).grow_by(count, set) }
+  }
+
+  var shuffled = copy groups, sets = List<Size?>.filled(catalog.classes.size, none)
+  rng.shuffle(edit shuffled)
+  for group in shuffled {
+    set = sets_by_size.get_or_insert(group.size, []).pop() else counts.size
+    for class in group { sets[class] = set }
+  }
+
+  Placement { sets, owners: List.filled(catalog.sources.size, none) }
+}
+
+// Only the sources that a set needs have an owner yet.
+fn split_groups(
+  request: Request,
+  catalog: Catalog,
+  edit budget: Budget,
+  edit rng: Rng,
+) -> Placement? {
+  demands = Demands.new(catalog, request.usable, request.examples, request.questions, edit rng)
+  var bundles = links.bundles(request.usable, request.lists), allotment = Allotment.new(demands)
+  rng.shuffle(edit bundles)
+  if not selection.select(bundles, request.counts, edit allotment, edit budget, edit rng) {
+    return none
+  }
+
+  // A class that can't join the rest now couldn't once it has more classes.
+  for class in bundles.flat_map(bundle => bundle) {
+    if allotment.sets[class] is none { _ = allotment.add(class, request.counts.size, edit budget) }
+  }
+
+  var sources = List.filled_by(catalog.sources.size, source => Size(source))
+  rng.shuffle(edit sources)
+  allotment.release_spare(sources)
+  Placement { sets: allotment.sets, owners: allotment.owners }
+}
