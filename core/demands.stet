@@ -8,6 +8,7 @@ import ./split
 pub data Stake { source: Size, size: Size }
 pub data User { class: Size, size: Size }
 
+// Classes with equal needs can stand in for each other, so a search only has to try one of them.
 pub data Need {
   own: List<Size> = [],      // The sizes of the sources that no other usable class has.
   shared: List<Stake> = [],  // Largest first. It's empty if the class's own sources are enough.
@@ -16,6 +17,7 @@ pub data Need {
 
 pub type Demands {
   pub readonly classes: List<Need>,
+  pub readonly kinds: List<Size>,  // For each class, a number that those with equal needs share.
   pub readonly users: List<List<User>>,  // For each source, the classes whose `shared` has it.
   examples: Positive,
   questions: Positive,
@@ -52,10 +54,12 @@ pub fn Demands.new(
     for stake in shared { users[stake.source].push(User { class, size: stake.size }) }
 
     largest = stakes.map(stake => stake.size).max() else panic("a class has items")
-    classes[class] = Need { own, shared, largest }
+    classes[class] = Need { own: own.sorted(), shared, largest }
   }
 
-  Demands { classes, users, examples, questions }
+  var kind_by_need = Map<Need, Size>()
+  kinds = classes.map(need => kind_by_need.get_or_insert(need, kind_by_need.size))
+  Demands { classes, kinds, users, examples, questions }
 }
 
 // The items that a class has beyond what both sides need, if it has just some of its shared

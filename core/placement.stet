@@ -100,8 +100,11 @@ fn split_groups(
   }
 
   // A class that can't join the rest now couldn't once it has more classes.
+  var refused = Set<Size>()
   for class in bundles.flat_map(bundle => bundle) {
-    if allotment.sets[class] is none { _ = allotment.add(class, request.counts.size, edit budget) }
+    kind = allotment.demands.kinds[class]
+    if allotment.sets[class] is not none or refused.has(kind) { continue }
+    if not allotment.add(class, request.counts.size, edit budget) { refused.add(kind) }
   }
 
   var sources = List.filled_by(catalog.sources.size, source => Size(source))

@@ -17,8 +17,15 @@ pub fn select(
 ) -> Bool {
   pieces = packing.pieces_of(bundles.map(bundle => bundle.size))
   plan = packing.pack(pieces, counts, edit budget, edit rng) else return false
+  var kind_by_classes = Map<List<Size>, Size>()
+  kinds = bundles.map(bundle => {
+    classes = bundle.map(class => allotment.demands.kinds[class]).sorted()
+    kind_by_classes.get_or_insert(classes, kind_by_classes.size)
+  })
+
   var selection = Selection {
     bundles,
+    kinds,
     counts,
     lacks: counts,
     pieces,
@@ -40,6 +47,7 @@ pub fn select(
 
 type Selection {
   bundles: List<List<Size>>,
+  kinds: List<Size>,  // Bundles of one kind can stand in for each other.
   counts: List<Size>,
   lacks: List<Size>,  // The classes that each set still needs.
 
@@ -58,7 +66,7 @@ type Selection {
 
 data Pick { bundle: Size, set: Size, earlier_bans: Size }
 
-type Ban = size(Size) | bundle(Size)
+type Ban = size(Size) | kind(Size)
 
 // The sets grow together, so that one doesn't take the sources that another needs to get started.
 fn Selection.emptiest(self) -> Size? {
@@ -78,7 +86,7 @@ fn Selection.is_open(self, bundle: Size, set: Size) -> Bool {
   not @is_picked[bundle]
     and size <= @lacks[set]
     and not @bans.has((set, :size(size)))
-    and not @bans.has((set, :bundle(bundle)))
+    and not @bans.has((set, :kind(@kinds[bundle])))
 }
 
 fn Selection.candidate(edit self, set: Size) -> Size? {
@@ -107,7 +115,7 @@ fn Selection.try_pick(
 
   if not allotment.add_all(@bundles[bundle], set, edit budget) {
     budget.spend()
-    @bans.add((set, :bundle(bundle)))
+    @bans.add((set, :kind(@kinds[bundle])))
     return
   }
 
@@ -150,7 +158,12 @@ fn Selection.back_up(edit self, edit allotment: Allotment, edit budget: Budget) 
     @plan[set].increment(size)
 
     for ban in @bans.keys()[earlier_bans..] { _ = @bans.swap_remove(ban) }
-    @bans.add((set, :bundle(bundle)))
+    for other, count in @counts {
+      // Empty sets of one size can stand in for each other too.
+      is_alike = count == @counts[set] and @lacks[other] == count and @lacks[set] == count
+      if other == set or is_alike { @bans.add((other, :kind(@kinds[bundle]))) }
+    }
+
     @next = List.filled(@counts.size, 0)
     if @has_enough_open() { return true }
   }

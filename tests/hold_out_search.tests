@@ -1,0 +1,43 @@
+// Holds out sets from collections that are too large for the model. Each has a low limit, which a
+// search that tried everything would pass many times over.
+import ../episodes { CannotHoldOut, Item, Options, Positive, hold_out }
+import ./helpers { items_from, sets_of }
+
+fn within(search_limit: Positive, seed: Int) -> Options { Options { seed, search_limit } }
+
+// The number of classes in each set.
+fn class_counts(
+  items: [Item],
+  examples: Positive,
+  questions: Positive,
+  counts: [Positive],
+  options: Options,
+) -> List<Size> {
+  sets_of(hold_out(items, examples, questions, counts, options)).map(set => set.labels.size)
+}
+
+fn run_of(first: Int, count: Size) -> List<Int> { List.filled_by(count, at => first + at) }
+
+test "each of 2,000 classes shares sources with its neighbors" {
+  items = items_from(List.filled_by(2_000, class => {
+    List.filled_by(100, at => (class + at / 5) % 2_000)
+  }))
+
+  expect class_counts(items, 5, 5, [200, 200], within(10, each(0..3))) == [200, 200, 1_600]
+}
+
+test "classes that are alike are only tried once" {
+  // Every class needs source 0.
+  items = items_from(List.filled_by(1_000, class => [0, class + 1]))
+  options = within(10, each(0..3))
+  expect hold_out(items, 1, 1, [5, 5], options) fails CannotHoldOut { .. }
+  expect class_counts(items, 1, 1, [5], options) == [5, 0]
+}
+
+test "sets that are alike are only tried once" {
+  // Each of six sites has the sources for one set.
+  items = items_from(List.filled_by(18, class => run_of(class / 3 * 3, 3)))
+  expect hold_out(items, 1, 1, List.filled(7, 1), within(1_000, each(0..3))) fails CannotHoldOut {
+    ..,
+  }
+}
