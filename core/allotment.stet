@@ -97,6 +97,7 @@ fn Allotment.move(edit self, source: Size, owner: Size?) {
 fn Allotment.repair(edit self, newcomer: Size, edit budget: Budget) -> Bool {
   // Only the newcomer, and the classes of a set that has lost a source, can be short.
   var suspects: List<Size> = [newcomer], suspects_before = List<List<Size>>()
+  var has_counted = false
   loop {
     short = Set.of(suspects.filter(class => @is_short(class))).keys()
     class = short.min_by(each => @room(each)) else break
@@ -109,7 +110,9 @@ fn Allotment.repair(edit self, newcomer: Size, edit budget: Budget) -> Bool {
       suspects_before.push(short)
       @choose(Choice { source, set, is_given: true, owner_before: @owners[source], culprits })
     } else {
-      if not @back_up(@bars(class)) { return false }
+      // Counting takes longer than most repairs, so it waits for the first dead end.
+      is_hopeless = not replace(edit has_counted, true) and @demands.is_crowded(newcomer, @sets)
+      if not @back_up(if is_hopeless { Set() } else { @bars(class) }) { return false }
       budget.spend()
       suspects_before.truncate(@choices.size)
       suspects = suspects_before[@choices.size - 1]

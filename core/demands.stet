@@ -12,7 +12,8 @@ pub data User { class: Size, size: Size }
 pub data Need {
   own: List<Size> = [],      // The sizes of the sources that no other usable class has.
   shared: List<Stake> = [],  // Largest first. It's empty if the class's own sources are enough.
-  largest: Size = 0,
+  largest: Size = 0,         // The size of its largest source.
+  fewest: Size = 0,          // The fewest of `shared` that could be enough.
 }
 
 pub type Demands {
@@ -49,12 +50,16 @@ pub fn Demands.new(
 
     own = stakes.filter(stake => user_counts[stake.source] == 1).map(stake => stake.size)
     var shared = stakes.filter(stake => user_counts[stake.source] > 1)
-    if split.can_fill(own, examples, questions) { shared.clear() }
     shared.sort_by(stake => (-stake.size, ranks[stake.source]))
+    fewest = List.filled_by(shared.size, count => count).partition_point(count => {
+      not split.can_fill(own + shared[..count].map(stake => stake.size), examples, questions)
+    })
+
+    if fewest == 0 { shared.clear() }
     for stake in shared { users[stake.source].push(User { class, size: stake.size }) }
 
     largest = stakes.map(stake => stake.size).max() else panic("a class has items")
-    classes[class] = Need { own: own.sorted(), shared, largest }
+    classes[class] = Need { own: own.sorted(), shared, largest, fewest }
   }
 
   var kind_by_need = Map<Need, Size>()
@@ -83,4 +88,44 @@ pub fn Demands.is_met(self, class: Size, has_source: fn(Size) -> Bool) -> Bool {
   need = @classes[class]
   shared = need.shared.filter(stake => has_source(stake.source)).map(stake => stake.size)
   split.can_fill(need.own + shared, @examples, @questions)
+}
+
+// The next two only count sources. A search would have to try every way of dealing them out to find
+// that 20 writers can't give three sets 7 each.
+
+// Whether held-out sets of these sizes certainly need more sources than there are.
+pub fn Demands.are_too_many(self, usable: [Size], counts: [Size]) -> Bool {
+  rising = usable.map(class => @classes[class].fewest).sorted()
+  counts.sum(count => rising[count - 1]) > @users.count(users => not users.is_empty())
+}
+
+// Whether it finds classes of different sets, starting with this one, that need more sources than
+// they have between them.
+pub fn Demands.is_crowded(self, first: Size, sets: [Size?]) -> Bool {
+  var sources = Set<Size>(), crowd = Set<Size?>(), needed = 0, class = first
+  var overlaps = Map<Size, Int>()  // How many of `sources` each class has.
+  loop {
+    crowd.add(sets[class])
+    needed += @classes[class].fewest
+    for stake in @classes[class].shared {
+      if not sources.add(stake.source) { continue }
+      for user in @users[stake.source] {
+        if sets[user.class] is not none { overlaps.increment(user.class) }
+      }
+    }
+
+    if needed > sources.size { return true }
+
+    // The next is the one whose need most exceeds the new sources that it brings.
+    var most = 0
+    for other, overlap in overlaps {
+      excess = @classes[other].fewest - (@classes[other].shared.size - overlap)
+      if excess > most and not crowd.has(sets[other]) {
+        most = excess
+        class = other
+      }
+    }
+
+    if most == 0 { return false }
+  }
 }

@@ -93,6 +93,8 @@ fn split_groups(
   edit rng: Rng,
 ) -> Placement? {
   demands = Demands.new(catalog, request.usable, request.examples, request.questions, edit rng)
+  if demands.are_too_many(request.usable, request.counts) { return none }
+
   var bundles = links.bundles(request.usable, request.lists), allotment = Allotment.new(demands)
   rng.shuffle(edit bundles)
   if not selection.select(bundles, request.counts, edit allotment, edit budget, edit rng) {

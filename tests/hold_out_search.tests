@@ -1,5 +1,6 @@
 // Holds out sets from collections that are too large for the model. Each has a low limit, which a
 // search that tried everything would pass many times over.
+import random
 import ../episodes { CannotHoldOut, Item, Options, Positive, hold_out }
 import ./helpers { items_from, sets_of }
 
@@ -40,4 +41,17 @@ test "sets that are alike are only tried once" {
   expect hold_out(items, 1, 1, List.filled(7, 1), within(1_000, each(0..3))) fails CannotHoldOut {
     ..,
   }
+}
+
+// Each of 400 letters was written once by each of 20 writers, apart from up to `gaps` of them.
+fn letters(gaps: Size) -> List<Item> {
+  var rng = random.new(1)
+  items_from(List.filled_by(400, _ => rng.sample(run_of(0, 20), 20 - rng.below(gaps + 1))))
+}
+
+test "counting the writers shows that there are too few for another set" {
+  items = letters(each(0, 1, 2))
+  options = within(500, each(0..3))
+  expect class_counts(items, 2, 5, [50, 50], options) == [50, 50, 0]
+  expect hold_out(items, 2, 5, [50, 50, 50], options) fails CannotHoldOut { .. }
 }
