@@ -35,6 +35,9 @@ pub fn Allotment.new(take demands: Demands) -> Allotment {
   }
 }
 
+// The number of classes in all the sets.
+pub fn Allotment.size(self) -> Size { @sets.count(set => set is not none) }
+
 // Whether a class could join a set with no source moving.
 pub fn Allotment.suits(self, class: Size, set: Size) -> Bool {
   @demands.is_met(class, source => @owners[source] == set)

@@ -52,7 +52,7 @@ pub fn Demands.new(
     var shared = stakes.filter(stake => user_counts[stake.source] > 1)
     shared.sort_by(stake => (-stake.size, ranks[stake.source]))
     fewest = List.filled_by(shared.size, count => count).partition_point(count => {
-      not split.can_fill(own + shared[..count].map(stake => stake.size), examples, questions)
+      not split.can_fill(copy own + shared[..count].map(stake => stake.size), examples, questions)
     })
 
     if fewest == 0 { shared.clear() }

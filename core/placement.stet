@@ -7,7 +7,7 @@ import ./demands { Demands }
 import ./links
 import ./packing
 import ./sampler { Options, SearchLimitReached }
-import ./selection
+import ./selection { Growth }
 import ./shares
 import ./sides { Budget, OutOfDeadEnds }
 
@@ -95,22 +95,58 @@ fn split_groups(
   demands = Demands.new(catalog, request.usable, request.examples, request.questions, edit rng)
   if demands.are_too_many(request.usable, request.counts) { return none }
 
-  var bundles = links.bundles(request.usable, request.lists), allotment = Allotment.new(demands)
-  rng.shuffle(edit bundles)
-  if not selection.select(bundles, request.counts, edit allotment, edit budget, edit rng) {
+  var bundles = links.bundles(request.usable, request.lists)
+  var allotment = try budget.restarting((earlier, edit own) => {
+    rng.shuffle(edit bundles)
+    if earlier > 0 {
+      return allot(bundles, request.counts, :compact, demands, edit own, edit rng)
+    }
+
+    // The seed's own order stands, unless it's hard to settle or compact sets exclude fewer
+    // classes.
+    plain = try allot(bundles, request.counts, :in_order, demands, edit own, edit rng)
+    if plain.size() == request.usable.size { return some(plain) }
+    other = allot(
+      bundles,
+      request.counts,
+      :compact,
+      demands,
+      edit own,
+      edit rng,
+    ) catch OutOfDeadEnds(_) {
+      none
+    }
+
+    if other is some(compact) and compact.size() > plain.size() { other } else { some(plain) }
+  })
+
+  var sources = List.filled_by(catalog.sources.size, source => Size(source))
+  rng.shuffle(edit sources)
+  allotment.release_spare(sources)
+  Placement { sets: allotment.sets, owners: allotment.owners }
+}
+
+// Fills the held-out sets, and then puts all the classes that it can in the rest.
+fn allot(
+  bundles: [List<Size>],
+  counts: [Size],
+  growth: Growth,
+  demands: Demands,
+  edit budget: Budget,
+  edit rng: Rng,
+) -> Allotment? {
+  var allotment = Allotment.new(demands)
+  if not selection.select(bundles, counts, growth, edit allotment, edit budget, edit rng) {
     return none
   }
 
   // A class that can't join the rest now couldn't once it has more classes.
   var refused = Set<Size>()
   for class in bundles.flat_map(bundle => bundle) {
-    kind = allotment.demands.kinds[class]
+    kind = demands.kinds[class]
     if allotment.sets[class] is not none or refused.has(kind) { continue }
-    if not allotment.add(class, request.counts.size, edit budget) { refused.add(kind) }
+    if not allotment.add(class, counts.size, edit budget) { refused.add(kind) }
   }
 
-  var sources = List.filled_by(catalog.sources.size, source => Size(source))
-  rng.shuffle(edit sources)
-  allotment.release_spare(sources)
-  Placement { sets: allotment.sets, owners: allotment.owners }
+  allotment
 }

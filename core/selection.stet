@@ -1,16 +1,22 @@
 // Chooses the classes of the held-out sets, when whole groups can't make them up.
 //
 // It's a backtracking search over bundles of classes, and within its limit it's exact.
+import bitset { BitSet }
 import random { Rng }
 import ./allotment { Allotment }
 import ./packing { Pieces }
 import ./sides { Budget }
+
+// With `compact`, a set first tries the bundles that need no more sources than it has. That leaves
+// more for the other sets, but favors common classes.
+pub type Growth = in_order | compact
 
 // Adds `counts[set]` classes to each set of an empty allotment, in whole bundles. Earlier bundles
 // are tried first. Returns false if there's certainly no way.
 pub fn select(
   bundles: [List<Size>],
   counts: [Size],
+  growth: Growth,
   edit allotment: Allotment,
   edit budget: Budget,
   edit rng: Rng,
@@ -23,20 +29,30 @@ pub fn select(
     kind_by_classes.get_or_insert(classes, kind_by_classes.size)
   })
 
+  var bundle_of = List.filled(allotment.sets.size, Size(0))
+  for bundle, classes in bundles {
+    for class in classes { bundle_of[class] = bundle }
+  }
+
   var selection = Selection {
     bundles,
     kinds,
+    bundle_of,
     counts,
     lacks: counts,
     pieces,
     plan,
     is_picked: List.filled(bundles.size, false),
     next: List.filled(counts.size, 0),
+    nearby: List.filled(counts.size, []),
   }
 
   while selection.emptiest() is some(set) {
-    if selection.candidate(set) is some(bundle) {
-      selection.try_pick(bundle, set, edit allotment, edit budget, edit rng)
+    if selection.suited(set, allotment) is some(bundle) {
+      _ = selection.try_pick(bundle, set, edit allotment, edit budget, edit rng)
+    } else if selection.candidate(set) is some(bundle) {
+      is_picked = selection.try_pick(bundle, set, edit allotment, edit budget, edit rng)
+      if is_picked and growth is :compact { selection.look_around(bundle, set, allotment) }
     } else if not selection.back_up(edit allotment, edit budget) {
       return false
     }
@@ -47,7 +63,8 @@ pub fn select(
 
 type Selection {
   bundles: List<List<Size>>,
-  kinds: List<Size>,  // Bundles of one kind can stand in for each other.
+  kinds: List<Size>,      // Bundles of one kind can stand in for each other.
+  bundle_of: List<Size>,  // For each class.
   counts: List<Size>,
   lacks: List<Size>,  // The classes that each set still needs.
 
@@ -61,7 +78,8 @@ type Selection {
   // What each set is known not to be able to take, given the picks so far, in the order found.
   bans: Set<(Size, Ban)> = Set(),
 
-  next: List<Size>,  // For each set, the bundles before this one are picked or banned.
+  next: List<Size>,          // For each set, the bundles before this one are picked or banned.
+  nearby: List<List<Size>>,  // For each set, bundles that may suit it as it is, the earliest last.
 }
 
 data Pick { bundle: Size, set: Size, earlier_bans: Size }
@@ -89,6 +107,27 @@ fn Selection.is_open(self, bundle: Size, set: Size) -> Bool {
     and not @bans.has((set, :kind(@kinds[bundle])))
 }
 
+// Notes the bundles that have any of the sources that a new pick has in its set.
+fn Selection.look_around(edit self, bundle: Size, set: Size, allotment: Allotment) {
+  stakes = @bundles[bundle].flat_map(class => allotment.demands.classes[class].shared)
+  var nearby = BitSet.new()
+  for source in Set.of(stakes.map(stake => stake.source)) {
+    if allotment.owners[source] != set { continue }
+    for user in allotment.demands.users[source] { nearby.add(@bundle_of[user.class]) }
+  }
+
+  @nearby[set] = nearby.list().reversed()
+}
+
+fn Selection.suited(edit self, set: Size, allotment: Allotment) -> Size? {
+  while @nearby[set].pop() is some(bundle) {
+    is_suited = @bundles[bundle].all(class => allotment.suits(class, set))
+    if is_suited and @is_open(bundle, set) { return bundle }
+  }
+
+  none
+}
+
 fn Selection.candidate(edit self, set: Size) -> Size? {
   while @next[set] < @bundles.size {
     if @is_open(@next[set], set) { return @next[set] }
@@ -98,7 +137,7 @@ fn Selection.candidate(edit self, set: Size) -> Size? {
   none
 }
 
-// Picks a bundle for a set, or else bans it there.
+// Picks a bundle for a set, or else bans it there and returns false.
 fn Selection.try_pick(
   edit self,
   bundle: Size,
@@ -106,17 +145,17 @@ fn Selection.try_pick(
   edit allotment: Allotment,
   edit budget: Budget,
   edit rng: Rng,
-) {
+) -> Bool {
   size = @bundles[bundle].size
   if not @plan_for(size, set, edit budget, edit rng) {
     @bans.add((set, :size(size)))
-    return
+    return false
   }
 
   if not allotment.add_all(@bundles[bundle], set, edit budget) {
     budget.spend()
     @bans.add((set, :kind(@kinds[bundle])))
-    return
+    return false
   }
 
   @picks.push(Pick { bundle, set, earlier_bans: @bans.size })
@@ -124,6 +163,7 @@ fn Selection.try_pick(
   @lacks[set] -= size
   @pieces[size] -= 1
   @plan[set][size] -= 1
+  true
 }
 
 // Changes the plan, if need be, so that it gives this set a bundle of this size. Returns false if

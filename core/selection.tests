@@ -3,11 +3,16 @@ import ./demands { Demands }
 import ../tests/helpers { items_of }
 
 // Each class's set, or "-", with one example and one question.
-fn selected(classes: Str, bundles: [List<Size>], counts: [Size]) -> Text? {
+fn selected(
+  classes: Str,
+  bundles: [List<Size>],
+  counts: [Size],
+  growth: Growth = :in_order,
+) -> Text? {
   var rng = random.new(1), budget = Budget { dead_ends: 100 }
   usable = bundles.flat_map(bundle => bundle)
   var allotment = Allotment.new(Demands.new(Catalog.of(items_of(classes)), usable, 1, 1, edit rng))
-  if not select(bundles, counts, edit allotment, edit budget, edit rng) { return none }
+  if not select(bundles, counts, growth, edit allotment, edit budget, edit rng) { return none }
   allotment.sets.map(placed => if placed is some(set) { "{set}" } else { "-" }).join("")
 }
 
@@ -28,4 +33,9 @@ test "a bundle is passed over if the numbers couldn't be made up with it" {
 
 test "a bundle that only partly fits leaves nothing behind" {
   expect selected("a:pq b:rs c:pt d:uv e:wx", [[0], [1, 2], [3, 4]], [1, 2]) == "0--11"
+}
+
+test "a compact set first takes the classes that need no more sources" {
+  expect selected("a:pq b:qr c:rs d:pq", [[0], [1], [2], [3]], [2]) == "00--"
+  expect selected("a:pq b:qr c:rs d:pq", [[0], [1], [2], [3]], [2], :compact) == "0--0"
 }

@@ -2,7 +2,7 @@
 // search that tried everything would pass many times over.
 import random
 import ../episodes { CannotHoldOut, Item, Options, Positive, hold_out }
-import ./helpers { items_from, sets_of }
+import ./helpers { items_from, items_of, sets_of }
 
 fn within(search_limit: Positive, seed: Int) -> Options { Options { seed, search_limit } }
 
@@ -54,4 +54,28 @@ test "counting the writers shows that there are too few for another set" {
   options = within(500, each(0..3))
   expect class_counts(items, 2, 5, [50, 50], options) == [50, 50, 0]
   expect hold_out(items, 2, 5, [50, 50, 50], options) fails CannotHoldOut { .. }
+}
+
+test "one set doesn't take all the sources when its classes could share a few" {
+  // Each product was in two of 20 shoots, and needs both.
+  items =
+    items_from(run_of(0, 20).flat_map(first => List.filled_by(first, second => [first, second])))
+  options = within(500, each(0..5))
+  expect class_counts(items, 1, 1, [20], options)[1] >= 40
+  expect class_counts(items, 1, 1, [90, 10], options)[..2] == [90, 10]
+}
+
+test "letters with a few gaps all find a set" {
+  expect class_counts(letters(2), 1, 5, [50, 50], within(1_000, each(0..5))) == [50, 50, 300]
+}
+
+test "a class that shares few of its sources may still be held out" {
+  items = items_of("a:pq b:pq c:pq d:qr e:rs f:st g:pqrstu")
+  count: Positive = each(1, 3)
+  var held_out = Set<Text>()
+  for seed in 0..100 {
+    held_out.extend(hold_out(items, 1, 1, [count], Options { seed }).held_out[0].labels)
+  }
+
+  expect held_out.size == 7
 }
