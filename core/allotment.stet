@@ -39,8 +39,14 @@ pub fn Allotment.new(take demands: Demands) -> Allotment {
 pub fn Allotment.size(self) -> Size { @sets.count(set => set is not none) }
 
 // Whether a class could join a set with no source moving.
-pub fn Allotment.suits(self, class: Size, set: Size) -> Bool {
+fn Allotment.suits(self, class: Size, set: Size) -> Bool {
   @demands.is_met(class, source => @owners[source] == set)
+}
+
+// Roughly how many more items a class would need in a set. It's 0 only if the set suits it.
+pub fn Allotment.lack(self, class: Size, set: Size) -> Int {
+  if @suits(class, set) { return 0 }
+  max(1, -@demands.spare(class, source => @owners[source] == set))
 }
 
 // Puts a class in a set. If no sharing out of the sources allows that, it changes nothing and

@@ -99,7 +99,8 @@ fn split_groups(
   var allotment = try budget.restarting((earlier, edit own) => {
     rng.shuffle(edit bundles)
     if earlier > 0 {
-      return allot(bundles, request.counts, :compact, demands, edit own, edit rng)
+      growth: Growth = if earlier % 2 == 1 { :compact } else { :clustered }
+      return allot(bundles, request.counts, growth, demands, edit own, edit rng)
     }
 
     // The seed's own order stands, unless it's hard to settle or compact sets exclude fewer

@@ -1,15 +1,17 @@
 // Chooses the classes of the held-out sets, when whole groups can't make them up.
 //
 // It's a backtracking search over bundles of classes, and within its limit it's exact.
-import bitset { BitSet }
 import random { Rng }
 import ./allotment { Allotment }
 import ./packing { Pieces }
 import ./sides { Budget }
 
-// With `compact`, a set first tries the bundles that need no more sources than it has. That leaves
-// more for the other sets, but favors common classes.
-pub type Growth = in_order | compact
+// Which bundles a set tries first. The fewer sources it needs, the more are left for the other
+// sets, but the less evenly the classes are chosen.
+pub type Growth =
+  | in_order
+  | compact    // Those that need no more sources than it has.
+  | clustered  // Those that have any of its sources, starting with the nearest to being filled.
 
 // Adds `counts[set]` classes to each set of an empty allotment, in whole bundles. Earlier bundles
 // are tried first. Returns false if there's certainly no way.
@@ -44,15 +46,15 @@ pub fn select(
     plan,
     is_picked: List.filled(bundles.size, false),
     next: List.filled(counts.size, 0),
-    nearby: List.filled(counts.size, []),
+    nearby: List.filled_by(counts.size, _ => Heap()),
   }
 
   while selection.emptiest() is some(set) {
-    if selection.suited(set, allotment) is some(bundle) {
-      _ = selection.try_pick(bundle, set, edit allotment, edit budget, edit rng)
-    } else if selection.candidate(set) is some(bundle) {
+    if selection.candidate(set) is some(bundle) {
       is_picked = selection.try_pick(bundle, set, edit allotment, edit budget, edit rng)
-      if is_picked and growth is :compact { selection.look_around(bundle, set, allotment) }
+      if is_picked and growth is not :in_order {
+        selection.look_around(bundle, set, growth, allotment)
+      }
     } else if not selection.back_up(edit allotment, edit budget) {
       return false
     }
@@ -78,8 +80,12 @@ type Selection {
   // What each set is known not to be able to take, given the picks so far, in the order found.
   bans: Set<(Size, Ban)> = Set(),
 
-  next: List<Size>,          // For each set, the bundles before this one are picked or banned.
-  nearby: List<List<Size>>,  // For each set, bundles that may suit it as it is, the earliest last.
+  next: List<Size>,  // For each set, the bundles before this one are picked or banned.
+
+  // For each set, bundles to try before those, after the number of items that they lack there. It's
+  // only a guide, so backing up leaves it alone.
+  nearby: List<Heap<(Int, Size)>>,
+  seen: Set<(Size, Size)> = Set(),  // The sets and sources whose bundles have been put in `nearby`.
 }
 
 data Pick { bundle: Size, set: Size, earlier_bans: Size }
@@ -107,28 +113,26 @@ fn Selection.is_open(self, bundle: Size, set: Size) -> Bool {
     and not @bans.has((set, :kind(@kinds[bundle])))
 }
 
-// Notes the bundles that have any of the sources that a new pick has in its set.
-fn Selection.look_around(edit self, bundle: Size, set: Size, allotment: Allotment) {
-  stakes = @bundles[bundle].flat_map(class => allotment.demands.classes[class].shared)
-  var nearby = BitSet.new()
-  for source in Set.of(stakes.map(stake => stake.source)) {
-    if allotment.owners[source] != set { continue }
-    for user in allotment.demands.users[source] { nearby.add(@bundle_of[user.class]) }
+// Notes the bundles that have any of the sources that a pick has brought to its set.
+fn Selection.look_around(edit self, pick: Size, set: Size, growth: Growth, allotment: Allotment) {
+  var bundles = Set<Size>()
+  for stake in @bundles[pick].flat_map(class => allotment.demands.classes[class].shared) {
+    if allotment.owners[stake.source] != set or not @seen.add((set, stake.source)) { continue }
+    for user in allotment.demands.users[stake.source] { bundles.add(@bundle_of[user.class]) }
   }
 
-  @nearby[set] = nearby.list().reversed()
-}
-
-fn Selection.suited(edit self, set: Size, allotment: Allotment) -> Size? {
-  while @nearby[set].pop() is some(bundle) {
-    is_suited = @bundles[bundle].all(class => allotment.suits(class, set))
-    if is_suited and @is_open(bundle, set) { return bundle }
+  for bundle in bundles {
+    if not @is_open(bundle, set) { continue }
+    lack = @bundles[bundle].sum(class => allotment.lack(class, set))
+    if lack == 0 or growth is :clustered { @nearby[set].push((lack, bundle), (a, b) => a < b) }
   }
-
-  none
 }
 
 fn Selection.candidate(edit self, set: Size) -> Size? {
+  while @nearby[set].pop((a, b) => a < b) is some((_, bundle)) {
+    if @is_open(bundle, set) { return bundle }
+  }
+
   while @next[set] < @bundles.size {
     if @is_open(@next[set], set) { return @next[set] }
     @next[set] += 1

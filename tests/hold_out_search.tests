@@ -79,3 +79,8 @@ test "a class that shares few of its sources may still be held out" {
 
   expect held_out.size == 7
 }
+
+test "sets cluster when their classes need half of their sources" {
+  items = items_from(List.filled_by(400, class => List.filled_by(20, at => (class + at) % 400)))
+  expect class_counts(items, 5, 5, [80, 80], within(5_000, each(0..3)))[2] >= 200
+}
