@@ -6,7 +6,12 @@
 import random { Rng }
 import ./catalog { Catalog, Positive }
 import ./demands { Demands }
-import ./sides { Budget }
+import ./sides { Budget, OutOfDeadEnds }
+
+// How many classes a step of the search compares. It changes how soon a dead end is found, but
+// never the answer. Without it, moving a source that thousands of classes need would slow every
+// later step.
+const attention = 64
 
 pub type Allotment {
   pub readonly demands: Demands,
@@ -54,9 +59,21 @@ pub fn Allotment.lack(self, class: Size, set: Size) -> Int {
 pub fn Allotment.add(edit self, class: Size, set: Size, edit budget: Budget) -> Bool {
   @sets[class] = set
   @spare[class] = @demands.spare(class, source => @owners[source] == set)
-  if @repair(class, edit budget) { return true }
-  @remove(class)
-  false
+
+  // Looking through all its rivals takes longer than most repairs, so that waits for a dead end.
+  var nothing = Budget { dead_ends: 0 }
+  is_added = @repair(class, edit nothing) catch OutOfDeadEnds(_) {
+    _ = @back_up(Set())
+    if @blame(class, @rivals(class)) is none {
+      budget.spend()
+      @repair(class, edit budget)
+    } else {
+      false
+    }
+  }
+
+  if not is_added { @remove(class) }
+  is_added
 }
 
 // The same, for several classes or none of them.
@@ -69,10 +86,17 @@ pub fn Allotment.add_all(edit self, classes: [Size], set: Size, edit budget: Bud
 // Its set keeps the sources, until another needs them.
 pub fn Allotment.remove(edit self, class: Size) { @sets[class] = none }
 
+// Gives a set every source that has no owner.
+pub fn Allotment.give_free(edit self, set: Size) {
+  for source in 0..@owners.size {
+    if @owners[source] is none { @move(source, set) }
+  }
+}
+
 // Takes from each set the sources that it can do without, in this order.
 pub fn Allotment.release_spare(edit self, sources: [Size]) {
   for source in sources {
-    if @harm(source) == 0 { @move(source, none) }
+    if @dependents(source).is_empty() { @move(source, none) }
   }
 }
 
@@ -82,13 +106,14 @@ fn Allotment.is_short(self, class: Size) -> Bool {
   not (@demands.is_surely_met(class, @spare[class]) else @suits(class, @set_of(class)))
 }
 
-// The number of classes that would be short if this source left its set.
-fn Allotment.harm(self, source: Size) -> Size {
-  owner = @owners[source] else return 0
-  @demands.users[source].count(user => {
-    if @sets[user.class] != owner { return false }
-    not (@demands.is_surely_met(user.class, @spare[user.class] - user.size)
-      else @demands.is_met(user.class, other => other != source and @owners[other] == owner))
+// The classes that couldn't fill both sides without this source, in the set that has it.
+fn Allotment.dependents(self, source: Size) -> List<Size> {
+  owner = @owners[source] else return []
+  @demands.users[source].filter_map(user => {
+    if @sets[user.class] != owner { return none }
+    can_spare = @demands.is_surely_met(user.class, @spare[user.class] - user.size)
+      else @demands.is_met(user.class, other => other != source and @owners[other] == owner)
+    if can_spare { none } else { some(user.class) }
   })
 }
 
@@ -104,41 +129,42 @@ fn Allotment.move(edit self, source: Size, owner: Size?) {
 // Moves sources until no class is short, given that only this one may be. Returns false, with every
 // source back where it was, if there's no way.
 fn Allotment.repair(edit self, newcomer: Size, edit budget: Budget) -> Bool {
-  // Only the newcomer, and the classes of a set that has lost a source, can be short.
-  var suspects: List<Size> = [newcomer], suspects_before = List<List<Size>>()
-  var has_counted = false
-  loop {
-    short = Set.of(suspects.filter(class => @is_short(class))).keys()
-    class = short.min_by(each => @room(each)) else break
-    set = @set_of(class)
-    if @demands.is_met(class, source => @bar(source, set) is none) {
-      source = @best_source(class)
-      is_forced = not @demands.is_met(class, other => other != source and @bar(other, set) is none)
-      culprits = if is_forced { some(@bars(class)) } else { none }
-      suspects = short + @users_in_owner(source)
-      suspects_before.push(short)
-      @choose(Choice { source, set, is_given: true, owner_before: @owners[source], culprits })
-    } else {
-      // Counting takes longer than most repairs, so it waits for the first dead end.
-      is_hopeless = not replace(edit has_counted, true) and @demands.is_crowded(newcomer, @sets)
-      if not @back_up(if is_hopeless { Set() } else { @bars(class) }) { return false }
+  // For each choice, the classes that it left short. No others can be, apart from the newcomer.
+  var victims: List<List<Size>> = [[newcomer]], recent = List<Size>()
+  while @tightest(victims) is some(class) {
+    recent.retain(other => other != class)
+    recent.push(class)
+    if recent.size > attention { _ = recent.remove(0) }
+
+    if @blame(class, recent) is some(culprits) {
+      if not @back_up(culprits) { return false }
       budget.spend()
-      suspects_before.truncate(@choices.size)
-      suspects = suspects_before[@choices.size - 1]
+      victims.truncate(@choices.size)
+      victims.push([])
+      continue
     }
+
+    source = @best_source(class)
+    is_forced = not @demands.is_met(class, other => other != source and @is_open(class, other))
+    culprits = if is_forced { some(@bars([class])) } else { none }
+    victims.push(@dependents(source))
+    @choose(Choice {
+      source,
+      set: @set_of(class),
+      is_given: true,
+      owner_before: @owners[source],
+      culprits,
+    })
   }
 
   while @choices.pop() is some(choice) { @choices_by_source[choice.source].clear() }
   true
 }
 
-fn Allotment.users_in_owner(self, source: Size) -> List<Size> {
-  owner = @owners[source] else return []
-  @demands.users[source].filter_map(user => if @sets[user.class] == owner {
-    user.class
-  } else {
-    none
-  })
+// The classes in any set that share a source with this one.
+fn Allotment.rivals(self, class: Size) -> List<Size> {
+  users = @demands.classes[class].shared.flat_map(stake => @demands.users[stake.source])
+  Set.of(users.map(user => user.class).filter(other => @sets[other] is not none)).keys()
 }
 
 // The position of the earliest choice that keeps a source from a set.
@@ -150,18 +176,42 @@ fn Allotment.bar(self, source: Size, set: Size) -> Size? {
   none
 }
 
-// The choices that keep a class from any of its sources.
-fn Allotment.bars(self, class: Size) -> Set<Size> {
-  set = @set_of(class)
-  Set.of(@demands.classes[class].shared.filter_map(stake => @bar(stake.source, set)))
+fn Allotment.is_open(self, class: Size, source: Size) -> Bool {
+  @bar(source, @set_of(class)) is none
 }
 
-// The class with the least room chooses first, so that a dead end shows up early. A stuck one has
-// none.
-fn Allotment.room(self, class: Size) -> Int {
-  set = @set_of(class)
-  is_stuck = not @demands.is_met(class, source => @bar(source, set) is none)
-  if is_stuck { -1 } else { @demands.spare(class, source => @bar(source, set) is none) }
+// The choices that keep these classes from any of their sources.
+fn Allotment.bars(self, classes: [Size]) -> Set<Size> {
+  Set.of(classes.flat_map(class => {
+    @demands.classes[class].shared.filter_map(stake => @bar(stake.source, @set_of(class)))
+  }))
+}
+
+fn Allotment.is_stuck(self, class: Size) -> Bool {
+  not @demands.is_met(class, source => @is_open(class, source))
+}
+
+// If a class is stuck, alone or in a crowd with some of `others`, returns the choices to blame.
+fn Allotment.blame(self, class: Size, others: [Size]) -> Set<Size>? {
+  if @is_stuck(class) { return @bars([class]) }
+  @bars(try @demands.crowd(class, others, @sets, (each, source) => @is_open(each, source)))
+}
+
+// Of the latest classes that are still short, the one with the least room. It chooses first, so
+// that a dead end shows up early. Returns none if no class is short.
+fn Allotment.tightest(self, victims: [List<Size>]) -> Size? {
+  var short = Set<Size>()
+  for at, classes in reverse victims {
+    for class in classes {
+      // All of the last choice's are looked at, since any of them may be stuck.
+      if short.size >= attention and at < victims.size - 1 { break }
+      if @is_short(class) { short.add(class) }
+    }
+  }
+
+  short.keys().min_by(class => {
+    if @is_stuck(class) { -1 } else { @demands.spare(class, source => @is_open(class, source)) }
+  })
 }
 
 // Of the sources that a short class could still get, the first that harms the fewest classes.
@@ -169,8 +219,8 @@ fn Allotment.best_source(self, class: Size) -> Size {
   set = @set_of(class)
   var best: (Size, Size)? = none
   for stake in @demands.classes[class].shared {
-    if @owners[stake.source] == set or @bar(stake.source, set) is not none { continue }
-    harm = @harm(stake.source)
+    if @owners[stake.source] == set or not @is_open(class, stake.source) { continue }
+    harm = @dependents(stake.source).size
     if harm == 0 { return stake.source }
     if best is not some((_, least)) or harm < least { best = (stake.source, harm) }
   }

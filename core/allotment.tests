@@ -1,7 +1,7 @@
 import random { Rng }
 import ./catalog { Catalog, Item, Positive }
 import ./split
-import ../tests/helpers { items_of }
+import ../tests/helpers { items_from, items_of }
 
 // Every class has to be usable.
 fn allotment_of(catalog: Catalog, examples: Positive, questions: Positive) -> Allotment {
@@ -77,4 +77,32 @@ test "a set keeps only the sources that it needs" {
   allotment.remove(0)
   allotment.release_spare([0, 1, 2, 3])
   expect allotment.owners == [none, none, 0, 0]
+}
+
+// There are more classes than `attention`, and the sets need nearly all the sources between them.
+test "the same holds for hundreds of classes on a few sources" {
+  (set_count, source_count, needed) = each((2, 12, 4), (2, 12, 5), (3, 9, 2), (3, 9, 3))
+  var rng = random.new(each(0..4))
+  sources = List.filled_by(source_count, source => source)
+  classes = List.filled_by(300, _ => rng.sample(sources, source_count - rng.below(5)))
+  var allotment = allotment_of(Catalog.of(items_from(classes)), 1, needed - 1)
+
+  // The sharings out that still fill every class that's been added.
+  var ways = List.filled_by(set_count.pow(source_count), way => {
+    sources.map(source => way / set_count.pow(source) % set_count)
+  })
+
+  var budget = Budget { dead_ends: 1_000_000 }
+  for class, own in classes {
+    set = rng.below(set_count)
+    left = ways.filter(owners => own.count(source => owners[source] == set) >= needed)
+    expect allotment.add(class, set, edit budget) == not left.is_empty()
+    if not left.is_empty() { ways = left }
+  }
+
+  for class, placed in allotment.sets {
+    if placed is some(set) { expect allotment.suits(class, set) }
+  }
+
+  expect 50 < allotment.size() < 300
 }

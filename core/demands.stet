@@ -99,33 +99,35 @@ pub fn Demands.are_too_many(self, usable: [Size], counts: [Size]) -> Bool {
   counts.sum(count => rising[count - 1]) > @users.count(users => not users.is_empty())
 }
 
-// Whether it finds classes of different sets, starting with this one, that need more sources than
-// they have between them.
-pub fn Demands.is_crowded(self, first: Size, sets: [Size?]) -> Bool {
-  var sources = Set<Size>(), crowd = Set<Size?>(), needed = 0, class = first
-  var overlaps = Map<Size, Int>()  // How many of `sources` each class has.
+// Looks among `others` for classes that need more sources than are open to them and to `first`.
+// Each is in a different set, so no source can serve two of them. It may miss such a crowd.
+pub fn Demands.crowd(
+  self,
+  first: Size,
+  others: [Size],
+  sets: [Size?],
+  is_open: fn(Size, Size) -> Bool,
+) -> List<Size>? {
+  var crowd: List<Size> = [first], sources = Set<Size>(), needed = 0, left = copy others
   loop {
-    crowd.add(sets[class])
-    needed += @classes[class].fewest
-    for stake in @classes[class].shared {
-      if not sources.add(stake.source) { continue }
-      for user in @users[stake.source] {
-        if sets[user.class] is not none { overlaps.increment(user.class) }
-      }
+    latest = crowd[crowd.size - 1]
+    needed += @classes[latest].fewest
+    for stake in @classes[latest].shared {
+      if is_open(latest, stake.source) { sources.add(stake.source) }
     }
 
-    if needed > sources.size { return true }
+    if needed > sources.size { return crowd }
 
     // The next is the one whose need most exceeds the new sources that it brings.
-    var most = 0
-    for other, overlap in overlaps {
-      excess = @classes[other].fewest - (@classes[other].shared.size - overlap)
-      if excess > most and not crowd.has(sets[other]) {
-        most = excess
-        class = other
-      }
-    }
+    left.retain(other => sets[other] != sets[latest])
+    excesses = left.map(other => {
+      need = @classes[other]
+      need.fewest
+        - need.shared.count(stake => not sources.has(stake.source) and is_open(other, stake.source))
+    })
 
-    if most == 0 { return false }
+    best = try excesses.find_max_by(excess => excess)
+    if excesses[best] <= 0 { return none }
+    crowd.push(left[best])
   }
 }

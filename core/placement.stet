@@ -49,13 +49,8 @@ pub fn place(request: Request, catalog: Catalog, options: Options) -> Placement?
   }
 
   var placement = try found
-  shares.share_out(
-    edit placement.owners,
-    placement.sets,
-    request.counts.size + 1,
-    catalog,
-    edit rng,
-  )
+  set_count = request.counts.size + 1
+  shares.share_out(edit placement.owners, placement.sets, set_count, catalog, edit rng)
   placement
 }
 
@@ -92,29 +87,22 @@ fn split_groups(
   edit budget: Budget,
   edit rng: Rng,
 ) -> Placement? {
-  demands = Demands.new(catalog, request.usable, request.examples, request.questions, edit rng)
-  if demands.are_too_many(request.usable, request.counts) { return none }
+  Request { usable, lists, counts, examples, questions } = request
+  demands = Demands.new(catalog, usable, examples, questions, edit rng)
+  if demands.are_too_many(usable, counts) { return none }
 
-  var bundles = links.bundles(request.usable, request.lists)
+  var bundles = links.bundles(usable, lists)
   var allotment = try budget.restarting((earlier, edit own) => {
     rng.shuffle(edit bundles)
     if earlier > 0 {
       growth: Growth = if earlier % 2 == 1 { :compact } else { :clustered }
-      return allot(bundles, request.counts, growth, demands, edit own, edit rng)
+      return allot(bundles, counts, growth, demands, edit own, edit rng)
     }
 
-    // The seed's own order stands, unless it's hard to settle or compact sets exclude fewer
-    // classes.
-    plain = try allot(bundles, request.counts, :in_order, demands, edit own, edit rng)
-    if plain.size() == request.usable.size { return some(plain) }
-    other = allot(
-      bundles,
-      request.counts,
-      :compact,
-      demands,
-      edit own,
-      edit rng,
-    ) catch OutOfDeadEnds(_) {
+    // The seed's own order stands, unless it's hard to settle or compact sets lose fewer classes.
+    plain = try allot(bundles, counts, :in_order, demands, edit own, edit rng)
+    if plain.size() == usable.size { return some(plain) }
+    other = allot(bundles, counts, :compact, demands, edit own, edit rng) catch OutOfDeadEnds(_) {
       none
     }
 
@@ -141,12 +129,15 @@ fn allot(
     return none
   }
 
-  // A class that can't join the rest now couldn't once it has more classes.
+  // The easiest go first. A class that can't join the rest now couldn't once it has more classes.
+  rest = counts.size
+  allotment.give_free(rest)
+  waiting = bundles.flat_map(bundle => bundle).filter(class => allotment.sets[class] is none)
+  lacks = List.filled_by(allotment.sets.size, class => allotment.lack(class, rest))
   var refused = Set<Size>()
-  for class in bundles.flat_map(bundle => bundle) {
+  for class in waiting.sorted_by(class => lacks[class]) {
     kind = demands.kinds[class]
-    if allotment.sets[class] is not none or refused.has(kind) { continue }
-    if not allotment.add(class, counts.size, edit budget) { refused.add(kind) }
+    if not refused.has(kind) and not allotment.add(class, rest, edit budget) { refused.add(kind) }
   }
 
   allotment

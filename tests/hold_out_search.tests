@@ -84,3 +84,11 @@ test "sets cluster when their classes need half of their sources" {
   items = items_from(List.filled_by(400, class => List.filled_by(20, at => (class + at) % 400)))
   expect class_counts(items, 5, 5, [80, 80], within(5_000, each(0..3)))[2] >= 200
 }
+
+test "letters with many gaps are settled, though the sets need nearly every writer" {
+  var rng = random.new(1)
+  items = items_from(List.filled_by(100, _ => run_of(0, 20).filter(_ => rng.chance(0.9))))
+  options = within(50_000, each(0..3))
+  expect class_counts(items, 4, 5, [20], options)[1] >= 60
+  expect class_counts(items, 1, 5, [20, 20], options)[2] >= 50
+}
