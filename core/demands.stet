@@ -90,13 +90,27 @@ pub fn Demands.is_met(self, class: Size, has_source: fn(Size) -> Bool) -> Bool {
   split.can_fill(need.own + shared, @examples, @questions)
 }
 
-// The next two only count sources. A search would have to try every way of dealing them out to find
-// that 20 writers can't give three sets 7 each.
+// The functions below only count sources. A search would have to try every way of dealing them out
+// to find that 20 writers can't give three sets 7 each.
 
 // Whether held-out sets of these sizes certainly need more sources than there are.
-pub fn Demands.are_too_many(self, usable: [Size], counts: [Size]) -> Bool {
+pub fn Demands.need_too_many_sources(self, usable: [Size], counts: [Size]) -> Bool {
   rising = usable.map(class => @classes[class].fewest).sorted()
   counts.sum(count => rising[count - 1]) > @users.count(users => not users.is_empty())
+}
+
+// Whether held-out sets of these sizes certainly need parts of more groups than can be had, since a
+// group only has the sources to be in so many sets.
+pub fn Demands.need_too_many_groups(self, groups: [List<Size>], counts: [Size]) -> Bool {
+  var reach = List<Int>(), parts = 0  // `reach` has the sizes of the largest groups, added up.
+  for group in groups.sorted_by(each => -each.size) {
+    reach.push((reach.last() else 0) + group.size)
+    sources = Set.of(group.flat_map(class => @classes[class].shared.map(stake => stake.source)))
+    fewest = group.map(class => @classes[class].fewest).min() else panic("a group has classes")
+    parts += if fewest == 0 { group.size } else { sources.size / fewest }
+  }
+
+  counts.sum(count => reach.partition_point(classes => classes < count) + 1) > parts
 }
 
 // Looks among `others` for classes that need more sources than are open to them and to `first`.

@@ -39,7 +39,7 @@ pub fn place(request: Request, catalog: Catalog, options: Options) -> Placement?
   groups = links.groups(request.usable, request.lists, catalog)
   found = {
     whole_groups(groups, request.counts, catalog, edit budget, edit rng)
-      else split_groups(request, catalog, edit budget, edit rng)
+      else split_groups(groups, request, catalog, edit budget, edit rng)
   } catch OutOfDeadEnds(_) {
     largest = groups.max_by(group => group.size) else panic("a search needs classes")
     fail SearchLimitReached {
@@ -82,6 +82,7 @@ fn whole_groups(
 
 // Only the sources that a set needs have an owner yet.
 fn split_groups(
+  groups: [List<Size>],
   request: Request,
   catalog: Catalog,
   edit budget: Budget,
@@ -89,7 +90,9 @@ fn split_groups(
 ) -> Placement? {
   Request { usable, lists, counts, examples, questions } = request
   demands = Demands.new(catalog, usable, examples, questions, edit rng)
-  if demands.are_too_many(usable, counts) { return none }
+  if demands.need_too_many_sources(usable, counts) or demands.need_too_many_groups(groups, counts) {
+    return none
+  }
 
   var bundles = links.bundles(usable, lists)
   var allotment = try budget.restarting((earlier, edit own) => {

@@ -36,9 +36,11 @@ test "classes that are alike are only tried once" {
 }
 
 test "sets that are alike are only tried once" {
-  // Each of six sites has the sources for one set.
-  items = items_from(List.filled_by(18, class => run_of(class / 3 * 3, 3)))
-  expect hold_out(items, 1, 1, List.filled(7, 1), within(1_000, each(0..3))) fails CannotHoldOut {
+  // Each of six sites has the sources for one set. A class that has them all hides that from a
+  // count.
+  sites = List.filled_by(18, class => run_of(class / 3 * 3, 3))
+  items = items_from(sites + [run_of(0, 18)])
+  expect hold_out(items, 1, 1, List.filled(8, 1), within(5_000, each(0..3))) fails CannotHoldOut {
     ..,
   }
 }
@@ -91,4 +93,13 @@ test "letters with many gaps are settled, though the sets need nearly every writ
   options = within(50_000, each(0..3))
   expect class_counts(items, 4, 5, [20], options)[1] >= 60
   expect class_counts(items, 1, 5, [20, 20], options)[2] >= 50
+}
+
+test "counting the sites shows that they can't be shared" {
+  // Ten sites each have ten classes and three recordings.
+  items = items_from(List.filled_by(100, class => run_of(class / 10 * 3, 3)))
+  options = within(500, each(0..3))
+  expect hold_out(items, 1, 1, [55, 45], options) fails CannotHoldOut { .. }
+  expect hold_out(items, 1, 1, [33, 33, 33], options) fails CannotHoldOut { .. }
+  expect class_counts(items, 1, 1, [55, 35], options) == [55, 35, 0]
 }
