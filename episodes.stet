@@ -9,6 +9,7 @@
 
 pub module
 
+import ./core/audit
 import ./core/catalog { Catalog, are_exclusions_of, has_reason }
 import ./core/collection { has_different_ids, has_every_label, has_shared_source, usable_classes }
 import ./core/confusable
@@ -237,35 +238,73 @@ pub fn hold_out(
   options: Options = Options {},
 ) -> Division
     fails DuplicateId | UnknownLabel | TooFewClasses | CannotHoldOut | SearchLimitReached {
-  classes = Catalog.of(items)
-  lists = confusable.classes_of(options.confusable, classes)
-  unfit = List.filled_by(classes.classes.size, id => classes.exclusion_for(id, examples, questions))
-  usable = List.filled_by(unfit.size, id => Size(id)).filter(id => unfit[id] is none)
+  claim if succeeds { result.held_out.size == counts.size }
+  claim if succeeds {
+    every at, set in result.held_out { set.labels.size == counts[at] }
+  }
 
+  claim if succeeds { audit.are_apart(result.sets()) }
+  claim if succeeds {
+    every set in result.sets() {
+      audit.is_sound(set, items, examples, questions, options.confusable)
+    }
+  }
+
+  claim if succeeds {
+    audit.accounts_for(items, result.sets(), result.left_out, result.excluded)
+  }
+
+  claim if succeeds {
+    every set in result.held_out {
+      audit.has_whole_lists(set, options.confusable, result.excluded)
+    }
+  }
+
+  claim if succeeds {
+    are_exclusions_of(result.excluded, items, examples, questions)
+  }
+
+  claim if succeeds { not has_reason(result.excluded, :fits_no_trial) }
+
+  claim (fails DuplicateId) == (not has_different_ids(items))
+  claim (fails UnknownLabel)
+    == (has_different_ids(items) and not has_every_label(items, options.confusable))
+  claim (fails TooFewClasses)
+    == (is_well_formed(items, options)
+      and usable_classes(items, examples, questions) < counts.sum())
+  claim if fails TooFewClasses(few) {
+    few.is_true_of(items, min(counts.sum(), Int.max_value()), examples, questions)
+  }
+
+  index = Catalog.of(items)
+  lists = confusable.classes_of(options.confusable, index)
+  usable = index.usable(examples, questions)
   needed = counts.sum(count => i128(count))
   if needed > usable.size {
     fail TooFewClasses {
       needed: Int(min(needed, i128(Int.max_value()))),
       usable: usable.size,
-      excluded: unfit.filter_map(each => each),
+      excluded: index.exclusions(examples, questions, Set()),
     }
   }
 
-  request = Request {
-    usable,
-    lists: lists.map(list => list.filter(id => unfit[id] is none)),
-    counts: counts.map(count => Size(count)),
-    examples,
-    questions,
-  }
+  request = Request { usable, lists, counts: counts.map(count => Size(count)), examples, questions }
+  placed = placement.place(request, index, options) else fail CannotHoldOut { counts }
+  excluded =
+    index.exclusions(examples, questions, Set.of(usable.filter(id => placed.sets[id] is none)))
+  (all_sets, left_out) = division.assemble(placed, counts.size, items, options.confusable, index)
 
-  placed = placement.place(request, classes, options) else fail CannotHoldOut { counts }
-  var excluded = List<Exclusion>()
-  for id, set in placed.sets {
-    if set is none {
-      excluded.push(unfit[id] else classes.misfit(id, :sources_taken))
-    }
-  }
+  var sets = all_sets
+  is_right = sets.size == counts.size + 1
+    and audit.check_sizes(sets[..counts.size], counts)
+    and audit.check_apart(sets)
+    and sets.all(set => audit.check_set(set, items, examples, questions, options.confusable))
+    and audit.check_accounts(items, sets, left_out, excluded)
+    and audit.check_lists(sets[..counts.size], options.confusable, excluded)
+  if not is_right { panic("the sets broke the rules") }
 
-  division.assemble(placed, counts.size, excluded, items, options.confusable, classes)
+  spec checked = sets
+  rest = sets.remove(counts.size)
+  prove sets + [rest] == checked
+  Division { held_out: sets, rest, excluded, left_out }
 }

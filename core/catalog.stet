@@ -1,5 +1,7 @@
 // Groups the caller's items by class and source, and says which classes can't be used.
-import ./collection { class_of, fills_both_sides, labels_in, source_sizes, sources_in }
+import ./collection {
+  class_of, fills_both_sides, labels_in, source_sizes, sources_in, usable_classes,
+}
 import ./split
 
 pub type Positive = Int where it >= 1
@@ -283,6 +285,51 @@ pub fn Catalog.misfit(self, id: Size, reason: Reason) -> Exclusion {
 
   proof counts_class(self, id)
   @classes[id].exclusion(reason)
+}
+
+// The classes that can fill both sides.
+pub fn Catalog.usable(self, examples: Positive, questions: Positive) -> List<Size> {
+  claim result.size == usable_classes(@items, examples, questions)
+
+  var usable = List<Size>()
+  for id in 0..@classes.size {
+    invariant usable.size == labels_in(@items)[..id]
+      .count(label => fills_both_sides(class_of(label, @items), examples, questions))
+
+    if @exclusion_for(id, examples, questions) is none { usable.push(id) }
+  }
+
+  usable
+}
+
+// The classes that can't fill both sides, along with any others whose sources were `taken`.
+pub fn Catalog.exclusions(
+  self,
+  examples: Positive,
+  questions: Positive,
+  taken: Set<Size>,
+) -> List<Exclusion> {
+  claim are_exclusions_of(result, @items, examples, questions)
+  claim not has_reason(result, :fits_no_trial)
+  claim if taken.is_empty() { not has_reason(result, :sources_taken) }
+
+  var excluded = List<Exclusion>()
+  for id in 0..@classes.size {
+    spec done = labels_in(@items)[..id]
+
+    invariant every each in excluded { done.has(each.label) }
+    invariant every label in done {
+      fills_both_sides(class_of(label, @items), examples, questions) or is_listed(label, excluded)
+    }
+
+    if @exclusion_for(id, examples, questions) is some(exclusion) {
+      excluded.push(exclusion)
+    } else if taken.has(id) {
+      excluded.push(@misfit(id, :sources_taken))
+    }
+  }
+
+  excluded
 }
 
 proof fn counts_class(catalog: Catalog, id: Int) {

@@ -25,14 +25,25 @@ pub data Division {
   left_out: List<LeftOut>,
 }
 
+// The held-out sets, and then the rest.
+pub spec fn Division.sets(self) -> [Subset] { @held_out + [@rest] }
+
+// The position of a set among all `count` of them.
+pub fn position_of(name: SetName, count: Size) -> Size? {
+  match name {
+    :held_out(at) => if at < count - 1 { some(at) } else { none }
+    :rest => Size.of(count - 1)
+  }
+}
+
+// Returns the held-out sets and then the rest, and the items that are in none of them.
 pub fn assemble(
   placement: Placement,
   held_out: Size,
-  take excluded: List<Exclusion>,
   items: [Item],
   lists: [List<Text>],
   catalog: Catalog,
-) -> Division {
+) -> (List<Subset>, List<LeftOut>) {
   var sets = List.filled(held_out + 1, Subset { confusable: List.filled(lists.size, []) })
   for id, class in catalog.classes {
     if placement.sets[id] is some(set) { sets[set].labels.push(class.label) }
@@ -63,6 +74,5 @@ pub fn assemble(
     }
   }
 
-  rest = sets.remove(held_out)
-  Division { held_out: sets, rest, excluded, left_out }
+  (sets, left_out)
 }

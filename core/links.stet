@@ -3,11 +3,13 @@ import graph { UnionFind }
 import ./catalog { Catalog }
 
 // The `usable` classes, gathered so that each list's are together. A held-out set takes all of a
-// bundle or none of it. The lists have only usable classes.
+// bundle or none of it. A class that isn't usable links nothing.
 pub fn bundles(usable: [Size], lists: [List<Size>]) -> List<List<Size>> {
   var joined = UnionFind.new()
+  is_usable = Set.of(usable)
   for list in lists {
-    for class in list { _ = joined.union(list[0], class) }
+    members = list.filter(class => is_usable.has(class))
+    for class in members { _ = joined.union(members[0], class) }
   }
 
   var by_root = Map<Size, List<Size>>()

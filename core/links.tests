@@ -11,5 +11,6 @@ test "a group is linked by both sources and lists" {
 }
 
 test "a class that isn't usable links nothing" {
-  expect groups([0, 2], [], Catalog.of(items_of("wren:ab owl:bc robin:cd"))) == [[0], [2]]
+  catalog = Catalog.of(items_of("wren:ab owl:bc robin:cd"))
+  expect groups([0, 2], [[0, 1], [1, 2]], catalog) == [[0], [2]]
 }

@@ -14,7 +14,7 @@ import ./sides { Budget, OutOfDeadEnds }
 // The set of each class and each source in a catalog, if it has one.
 pub data Placement { sets: List<Size?>, owners: List<Size?> }
 
-// `counts` adds up to no more than the usable classes, and `lists` has only those.
+// `counts` adds up to no more than the usable classes.
 pub data Request {
   usable: List<Size>,
   lists: List<List<Size>>,
