@@ -1,3 +1,4 @@
+import random
 import ../episodes {
   CannotHoldOut, Division, DuplicateId, Exclusion, Item, LeftOut, Options, Positive, SetName, Shape,
   Subset, TooFewClasses, UnknownLabel, draw, hold_out,
@@ -157,4 +158,55 @@ test "what's new reads as a sentence" {
     == " (2 items, 2 sources): the sources that it needs went to other classes' sets"
   expect "{CannotHoldOut { counts: [1, 1] }}"
     == "no choice of classes and sources gives held-out sets of [1, 1] classes"
+}
+
+// The least that the sets' numbers of sources can be from their shares, as a sum of squares, if
+// each has to have `least`. A share is in sources, times the number of classes.
+fn least_error(shares: [Int], least: [Int], sources: Int, classes: Int) -> Int? {
+  share = shares.first() else return if sources == 0 { some(0) } else { none }
+  errors = List
+    .filled_by(max(sources + 1 - least[0], 0), extra => least[0] + extra)
+    .filter_map(own => {
+      (own * classes - share).pow(2)
+        + try least_error(shares[1..], least[1..], sources - own, classes)
+    })
+
+  errors.min()
+}
+
+test "where every class has every source equally, no sharing out is nearer to proportion" {
+  var rng = random.new(1)
+  for seed in 0..300 {
+    writers = rng.between(18, 30)
+    questions = rng.between(1, 4)
+    copies = List.filled_by(rng.between(9, 16), _ => rng.between(1, 3))
+    items = items_from(copies.map(count => List.filled_by(writers * count, at => at % writers)))
+    counts = List.filled_by(rng.between(1, 2), _ => Positive(rng.between(1, 4)))
+    division = hold_out(items, 2, questions, counts, Options { seed, search_limit: 1 })
+    expect division.excluded.is_empty()
+
+    shares = class_counts(division).map(count => count * writers)
+    least = sets_of(division).map(set => {
+      fewest = set.labels.map(label => copies[label.to_int() else panic("a number")]).min()
+      size = fewest else panic("a set has classes")
+      2.ceil_div(size) + questions.ceil_div(size)
+    })
+
+    var error = 0
+    for at, own in source_counts(division) { error += (own * copies.size - shares[at]).pow(2) }
+    expect error == least_error(shares, least, writers, copies.size)
+  }
+}
+
+test "the seed chooses both the letters and the writers" {
+  items = items_from(List.filled(10, List.filled_by(20, writer => writer)))
+  var letters = Map<Text, Int>(), writers = Map<Text, Int>()
+  for seed in 0..500 {
+    set = hold_out(items, 1, 1, [2, 2], Options { seed }).held_out[0]
+    for label in set.labels { letters.increment(label) }
+    for source in sources_of(set) { writers.increment(source) }
+  }
+
+  expect letters.size == 10 and letters.all((_, count) => 60 <= count <= 140)
+  expect writers.size == 20 and writers.all((_, count) => 60 <= count <= 140)
 }

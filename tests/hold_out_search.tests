@@ -1,7 +1,7 @@
 // Holds out sets from collections that are too large for the model. Each has a low limit, which a
 // search that tried everything would pass many times over.
 import random
-import ../episodes { CannotHoldOut, Item, Options, Positive, hold_out }
+import ../episodes { CannotHoldOut, Item, Options, Positive, SearchLimitReached, hold_out }
 import ./helpers { items_from, items_of, sets_of }
 
 fn within(search_limit: Positive, seed: Int) -> Options { Options { seed, search_limit } }
@@ -102,4 +102,14 @@ test "counting the sites shows that they can't be shared" {
   expect hold_out(items, 1, 1, [55, 45], options) fails CannotHoldOut { .. }
   expect hold_out(items, 1, 1, [33, 33, 33], options) fails CannotHoldOut { .. }
   expect class_counts(items, 1, 1, [55, 35], options) == [55, 35, 0]
+}
+
+test "a search that can't be settled in time says so" {
+  // Each word was written by 20 of 60 people, and needs half of them.
+  var rng = random.new(1)
+  items = items_from(List.filled_by(100, _ => rng.sample(run_of(0, 60), 20)))
+  expect hold_out(items, 5, 5, [10, 10], within(200, 0)) fails SearchLimitReached {
+    search_limit: 200,
+    ..,
+  }
 }
