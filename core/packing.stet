@@ -86,10 +86,12 @@ fn could_make_up(lots: [Lot], totals: [Size]) -> Bool {
 // Whatever they're divided by, the pieces' remainders have to cover the totals'. For example, two
 // odd totals need two odd pieces.
 fn covers_remainders(lots: [Lot], totals: [Size]) -> Bool {
-  largest = totals.last() else return true
+  [.., second, largest] = totals else return true
   fitting = lots.filter(lot => lot.size <= largest and lot.count > 0)
   if fitting.sum(lot => lot.size * lot.count) < totals.sum() { return false }
-  for divisor in 2..=(fitting.first()?.size else 1) {
+
+  // Larger divisors seldom tell more, and a huge piece would bring thousands of them.
+  for divisor in 2..=min(fitting.first()?.size else 1, second) {
     supply = fitting.sum(lot => lot.size % divisor * lot.count)
     if supply < totals.sum(total => total % divisor) { return false }
   }

@@ -75,3 +75,7 @@ test "the seed chooses among the ways" {
 
   expect 50 <= with_six <= 150
 }
+
+test "one huge piece doesn't slow down many small totals" {
+  expect packs(times(20_000, [1]) + [100_000], times(500, [20]), 0)
+}
