@@ -1,5 +1,5 @@
-// Times large draws, and prints how even they were.
-import episodes { Item, Options, Shape, Usage }
+// Times large draws and divisions, and prints how even they were.
+import episodes { Item, Options, Positive, Shape, Usage }
 import random
 
 // Makes classes of `size` items. `source_of` is given a class and an item's place in it.
@@ -13,6 +13,24 @@ fn timed<E>(title: Str, draw: fn() -> Usage fails E) fails E {
   start = Clock.monotonic()
   usage = draw()
   Console.print("{title}: {(Clock.monotonic() - start).ms()} ms\n{usage}\n")
+}
+
+fn time_holding_out(
+  title: Str,
+  items: [Item],
+  each_side: Positive,
+  counts: [Positive],
+  options: Options = Options {},
+) {
+  start = Clock.monotonic()
+  outcome = {
+    division = episodes.hold_out(items, each_side, each_side, counts, options)
+    "{division.excluded.size} classes excluded, {division.left_out.size} items left out"
+  } catch e {
+    "{e}"
+  }
+
+  Console.print("{title}: {(Clock.monotonic() - start).ms()} ms\n{outcome}\n")
 }
 
 fn shape(classes: Int, examples: Int, questions: Int) -> Shape {
@@ -66,6 +84,17 @@ fn main() {
   words = collection(300, 20, (class, at) => teams[class][at])
   timed("words, 200 of 10 classes", () => episodes.draw(words, shape(10, 5, 15), 200).usage)
   timed("words, 20 of 20 classes", () => episodes.draw(words, shape(20, 5, 15), 20).usage)
+
+  time_holding_out("photos, 100 and 100 held out", photos, 5, [100, 100])
+  time_holding_out("letters, 200 and 200 held out", letters, 3, [200, 200])
+  time_holding_out("articles, two categories held out", articles, 1, [2_000, 2_000], options)
+  time_holding_out("articles, 4,800 sets held out", articles, 1, List.filled(4_800, 5))
+  time_holding_out("words, needing half their writers", words, 5, [30, 30])
+
+  // Each class shares its 20 sources with its neighbors.
+  ring = collection(10_000, 100, (class, at) => (class + at / 5) % 10_000)
+  time_holding_out("a million in a ring, 1,000 and 1,000 held out", ring, 5, [1_000, 1_000])
+  time_holding_out("a million in a ring, 100 sets held out", ring, 5, List.filled(100, 100))
 
   start = Clock.monotonic()
   _ = episodes.draw(words, shape(60, 5, 15), 1) catch e {
