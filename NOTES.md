@@ -41,4 +41,5 @@
 - An empty source is a source like any other, so all the items that have it count as one source.
 - A set's labels are in the order in which they first appear among all the items. So are `hold_out`'s exclusions, whatever their reasons.
 - Lists that share a usable class are held out together or not at all. A list's classes that aren't held out join the rest, or are excluded, one by one.
+- `hold_out` starts its search afresh with twice as many dead ends each time, and they all count towards `search_limit`. So a call may give up although one unbroken search of that length would have settled it.
 - If the numbers to hold out add up to more than an Int can hold, `TooFewClasses` gives the largest Int as `needed`.
