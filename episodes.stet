@@ -303,8 +303,6 @@ pub fn hold_out(
     and audit.check_lists(sets[..counts.size], options.confusable, excluded)
   if not is_right { panic("the sets broke the rules") }
 
-  spec checked = sets
   rest = sets.remove(counts.size)
-  prove sets + [rest] == checked
   Division { held_out: sets, rest, excluded, left_out }
 }

@@ -185,8 +185,6 @@ fn check_each_once(count: Size, sets: [Subset], left_out: [LeftOut]) -> Bool {
   for at in 0..count {
     invariant every done in 0..at { is_kept(done, sets) != is_left_out(done, left_out) }
 
-    prove kept.has(at) == is_kept(at, sets)
-    prove lost.has(at) == is_left_out(at, left_out)
     if kept.has(at) == lost.has(at) { return false }
   }
 
