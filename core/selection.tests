@@ -1,6 +1,6 @@
 import ./catalog { Catalog }
 import ./demands { Demands }
-import ../tests/helpers { items_of }
+import ../tests/helpers { items_of, source_counts_of }
 
 // Each class's set, or "-", with one example and one question.
 fn selected(
@@ -9,6 +9,10 @@ fn selected(
   counts: [Size],
   growth: Growth = :in_order,
 ) -> Text? {
+  // The bundles have every class, and each is usable.
+  require source_counts_of(classes).size == bundles.sum(bundle => bundle.size)
+  require source_counts_of(classes).all(count => count >= 2)
+
   var rng = random.new(1), budget = Budget { dead_ends: 100 }
   usable = bundles.flat_map(bundle => bundle)
   var allotment = Allotment.new(Demands.new(Catalog.of(items_of(classes)), usable, 1, 1, edit rng))

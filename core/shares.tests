@@ -1,7 +1,12 @@
-import ../tests/helpers { items_of }
+import ../tests/helpers { items_of, source_counts_of }
 
 // Each source's set, or "-".
 fn shared_out(classes: Str, sets: [Size?], needed: [(Size, Size)]) -> List<Text> {
+  require source_counts_of(classes).size == sets.size
+  require needed.all(
+    ((source, _)) => source < Set.of(items_of(classes).map(item => item.source)).size
+  )
+
   catalog = Catalog.of(items_of(classes))
   var owners = List<Size?>.filled(catalog.sources.size, none), rng = random.new(1)
   for (source, set) in needed { owners[source] = set }

@@ -13,6 +13,12 @@ pub fn items_of(classes: Str) -> List<Item> {
   items
 }
 
+// The number of sources of each class in such a text.
+pub fn source_counts_of(classes: Str) -> List<Size> {
+  by_label = items_of(classes).group_by(item => item.label)
+  by_label.map((_, own) => Set.of(own.map(item => item.source)).size)
+}
+
 // Classes of these sizes, named by their positions, in which every item has a source of its own.
 pub fn unrelated_items(sizes: [Int]) -> List<Item> {
   var items = List<Item>()
