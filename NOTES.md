@@ -1,8 +1,7 @@
 # Notes
 
 ## Open questions about the spec
-- May `TooFewClasses` and `SearchLimitReached` be reworded? Their messages speak of "a trial", even from `hold_out`. They're left alone, since new words would change what the draws print, and a new field would break callers' patterns.
-- Does "every class has every source equally" cover sources of different sizes, as when one writer wrote every letter three times and another once? It's taken to mean that a class has the same number of items from each source. Other collections follow the README's rule, which comes close to proportion, but not always closest.
+- With `avoid_repeats`, should a class that has run out of pairs give up its turns to classes that haven't? That would break rules 5, 8 and 9: a rare class would be in fewer matching pairs than differing ones, so its label would give the answer away. Those rules are kept, and a repeat "has to be" when a class's turns outnumber its possible pairs. So classes of 2 and 10 items have 46 possible pairs, but a draw of 46 has the small class's one pair 23 times.
 
 ## Rules that must always hold
 1. I get as many trials as I asked for, each with exactly the classes, examples and questions that I asked for, or else an error that says why not.
@@ -16,6 +15,8 @@
 9. In pairs and triplets, a usable class that's in no list gets its turn as often as any other such class.
 10. When I hold out sets, no class and no source is in two of them.
 11. Every item is in exactly one set, or is listed as left out with a true reason.
+12. With `avoid_repeats`, no matching pair is repeated unless it has to be, and the possible pairs of a class stay within one use of each other. It never makes a draw fail.
+13. Without `avoid_repeats`, a seed gives the same trials and sets as it did before there was such an option.
 
 ## Other rules
 - Sources are kept apart across classes. If one recording holds a wren and a robin, it can't give a wren example and a robin question in one trial. So classes that are each usable may still be unable to share a trial.
@@ -24,6 +25,7 @@
 - A class with one source is excluded even as a triplet's negative, or as half of a differing pair.
 - A list of easily confused classes puts them in the same trial. The caller sets the share of such trials, which is half by default. That uses the listed classes more than the others.
 - Matching pairs are spread over the classes as the places in that many differing pairs would be, however few differing pairs are asked for.
+- The messages of `TooFewClasses` and `SearchLimitReached` don't speak of a trial, since `hold_out` gives them too.
 - One class that the search can't settle fails the whole draw with `SearchLimitReached`, even if the class was in earlier trials.
 - Even use of items comes before turns on both sides. So with more questions than examples, a small source may never give a question.
 - Classes only change sides to make a class fit, and never to spare another's items. So a class whose large sources are shared can overuse a small one.
@@ -39,6 +41,7 @@
 - Keeping sources apart comes before keeping a list together, so a class that clashes with the rest of its list is drawn without them.
 - One choice of classes first gets a hundredth of `search_limit`. If that doesn't settle it, the trial takes other classes, and nothing is excluded for it. If no others will do, each choice gets a tenth, and then all that's left.
 - An empty source is a source like any other, so all the items that have it count as one source.
+- For `hold_out`, "every class has every source equally" means that a class has the same number of items from each source.
 - A set's labels are in the order in which they first appear among all the items. So are `hold_out`'s exclusions, whatever their reasons.
 - Lists that share a usable class are held out together or not at all. A list's classes that aren't held out join the rest, or are excluded, one by one.
 - `hold_out` starts its search afresh with twice as many dead ends each time, and they all count towards `search_limit`. So a call may give up although one unbroken search of that length would have settled it.
