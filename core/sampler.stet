@@ -46,7 +46,7 @@ pub data SearchLimitReached { label: Text, search_limit: Int }
 
 TooFewClasses is Shown {
   fn text(self) -> Text {
-    needs = "a trial needs {@needed.with_noun("class", "classes")}"
+    needs = "the request needs {@needed.with_noun("class", "classes")}"
     "{needs}, but {@usable} can be used, with {@excluded.size} excluded"
   }
 }
@@ -59,7 +59,7 @@ SourcesClash is Shown {
 
 SearchLimitReached is Shown {
   fn text(self) -> Text {
-    "no trial with \"{@label}\" was found within a search_limit of {@search_limit}"
+    "the search involving \"{@label}\" wasn't settled within a search_limit of {@search_limit}"
   }
 }
 

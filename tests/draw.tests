@@ -1,6 +1,6 @@
 import ../episodes {
   DuplicateId, Exclusion, Item, Options, SearchLimitReached, Shape, SourcesClash, TooFewClasses,
-  draw,
+  draw, hold_out,
 }
 import ./helpers { items_of, labels, trials_with, unrelated_items }
 
@@ -117,13 +117,23 @@ test "each failure reads as a sentence" {
   expect refusal(items + [items[4]], 1) == `more than one item has the id "4"`
   expect refusal(items, 1, Options { confusable: [["x", "w"]] })
     == `"w" is listed as confusable, but no item has that label`
-  expect refusal(items, 4) == "a trial needs 4 classes, but 3 can be used, with 1 excluded"
+  expect refusal(items, 4) == "the request needs 4 classes, but 3 can be used, with 1 excluded"
   expect refusal(items, 3) == "no 3 classes can share a trial and keep its sources apart"
 
   gave_up = refusal(items, 3, Options { search_limit: 5 })
   expect ["x", "y", "z"].any(label => {
-    gave_up == "no trial with \"{label}\" was found within a search_limit of 5"
+    gave_up == "the search involving \"{label}\" wasn't settled within a search_limit of 5"
   })
+}
+
+test "too few classes reads the same from a draw and from holding out" {
+  items = unrelated_items([2, 2, 2])
+  expect draw(items, one_each(4), 1) fails TooFewClasses { needed: 4, usable: 3, .. }
+  expect hold_out(items, 1, 1, [2, 2]) fails TooFewClasses { needed: 4, usable: 3, .. }
+
+  message = "the request needs 4 classes, but 3 can be used, with 0 excluded"
+  expect refusal(items, 4) == message
+  _ = hold_out(items, 1, 1, [2, 2]) catch e { expect "{e}" == message }
 }
 
 test "the seed decides the trials" {
