@@ -1,5 +1,5 @@
 // Tests that the seed alone decides a draw, and that a trial's order gives nothing away.
-import ../episodes { Options, Shape, draw, draw_pairs, draw_triplets }
+import ../episodes { Options, Shape, draw, draw_pairs, draw_triplets, hold_out }
 import ./helpers { items_of, unrelated_items }
 
 const shape = Shape { classes: 2, examples: 1, questions: 2 }
@@ -12,6 +12,26 @@ test "a seed repeats a whole draw" (seed: Int) {
   expect draw(items, shape, 9, options) == draw(items, shape, 9, options)
   expect draw_pairs(items, 4, 5, options) == draw_pairs(items, 4, 5, options)
   expect draw_triplets(items, 9, options) == draw_triplets(items, 9, options)
+}
+
+// Callers keep a seed in place of its trials, so these mustn't change.
+test "a seed gives the trials and sets that it always has" {
+  pairs = draw_pairs(items, 12, 6, seeded(7)).trials
+  expect pairs.map(pair => pair.example)
+    == [20, 11, 24, 11, 18, 15, 13, 9, 4, 5, 17, 12, 22, 3, 10, 3, 18, 0]
+  expect pairs.map(pair => pair.question)
+    == [23, 7, 19, 2, 14, 16, 17, 8, 5, 21, 13, 10, 8, 16, 15, 1, 21, 6]
+
+  triplets = draw_triplets(items, 5, seeded(7)).trials
+  expect triplets.map(triplet => (triplet.anchor, triplet.positive, triplet.negative))
+    == [(5, 4, 7), (14, 17, 19), (11, 8, 15), (23, 21, 0), (6, 1, 16)]
+
+  parts = draw(items, shape, 3, seeded(7)).trials.flat_map(episode => episode.classes)
+  expect parts.flat_map(part => part.examples + part.questions)
+    == [3, 5, 0, 8, 7, 11, 16, 13, 15, 24, 20, 21, 6, 2, 1, 14, 17, 18]
+
+  sets = hold_out(items, 1, 1, [1, 1], Options { seed: 7 }).held_out
+  expect sets[0].positions == [19, 20, 21, 22, 23, 24] and sets[1].positions == [13, 14, 16, 17, 18]
 }
 
 test "each seed gives other trials" {
