@@ -126,3 +126,24 @@ pub fn Deck.deal(edit self, count: Size, edit rng: Rng) -> List<Size> {
 
   hand
 }
+
+// `ahead` has the number of rounds that a card is to sit out. At the start of a round, this counts
+// those cards as dealt, and returns the number of turns that they've missed.
+pub fn Deck.skip(edit self, edit ahead: Map<Size, Int>) -> Size {
+  var skipped = 0
+  while @next == 0 {
+    for at in 0..@cards.size {
+      if edit ahead.get(@cards[at]) is some(rounds) and rounds > 0 {
+        rounds -= 1
+        @cards.swap(@next, at)
+        @next += 1
+      }
+    }
+
+    skipped += @next
+    if @next < @cards.size { break }
+    @next = 0
+  }
+
+  skipped
+}

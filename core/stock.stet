@@ -14,6 +14,8 @@ pub type Stock {
   piles: List<StockPile>,
   rotation: Rotation,
   dealt: Quota,  // The total of its piles'.
+  // Each item's uses elsewhere, less the turns that it has sat out for them.
+  ahead: Map<Size, Int>,
 }
 
 // `dealt` counts the items that have gone to each side.
@@ -35,6 +37,21 @@ pub fn Stock.new(id: Size, class: Class, edit rng: Rng) -> Stock {
     piles,
     rotation: Rotation.new(class.sizes(), edit rng),
     dealt: Quota { examples: 0, questions: 0 },
+    ahead: Map(),
+  }
+}
+
+// Has each item sit out a turn for each of its uses in `parts`, which were dealt some other way.
+// This has to come before any deal, and those may only take one item of a pile at a time.
+pub fn Stock.count_uses(edit self, parts: [Part], edit rng: Rng) {
+  require @dealt.total() == 0
+
+  for part in parts {
+    for item in part.examples + part.questions { @ahead.increment(item) }
+  }
+
+  for id in 0..@piles.size {
+    @rotation.advance(id, @piles[id].deck.skip(edit @ahead), edit rng)
   }
 }
 
@@ -76,7 +93,8 @@ pub fn Stock.deal(edit self, shares: [Share], edit rng: Rng) -> Part {
       }
     }
 
-    @rotation.advance(share.pile, share.count, edit rng)
+    skipped = if @ahead.is_empty() { 0 } else { pile.deck.skip(edit @ahead) }
+    @rotation.advance(share.pile, share.count + skipped, edit rng)
   }
 
   @dealt.examples += part.examples.size
