@@ -8,6 +8,7 @@ import ./rotation { Rotation, Seesaw }
 import ./sides { Budget, Quota }
 import ./stock { Stock }
 import ./trial { Episode, Shape }
+import ./turns { Turns }
 
 pub data Options {
   seed: Int = 0,
@@ -186,8 +187,7 @@ pub fn Sampler.episode(edit self, shape: Shape) -> Episode {
 }
 
 // Draws `count` trials of one class, with one example and one question. The sampler has to have
-// been made for those. The classes get the same shares of them as of the places in a run of
-// `contrast`, or a class would show which kind of trial it's in.
+// been made for those.
 pub fn Sampler.singles(edit self, count: Size) -> List<Episode> {
   claim succeeds == (count == 0 or @usable() >= 1)
   claim if succeeds { result.size == count }
@@ -199,22 +199,9 @@ pub fn Sampler.singles(edit self, count: Size) -> List<Episode> {
 
   @need_classes(min(count, 1))
 
-  // These are copies, so that the contrasts still have their whole share of the lists.
-  var confusable = copy @confusable, sides = copy @sides
-  var episodes = List<Episode>(), waiting = List<Size>()
+  var turns = Turns.new(@confusable, @sides), episodes = List<Episode>()
   for _ in 0..count {
-    class = if confusable.next_list() is some(list) {
-      // It's the class that would give a contrast's question.
-      due = confusable.first(list, 2)
-      confusable.advance(list, due, edit @rng)
-      sides.order(due[0], due[1], edit @rng).0
-    } else {
-      // These are chosen two at a time, since a class can only fill one of a contrast's places,
-      // however far the lists have left it behind. Both get a trial, so none loses its turn.
-      if waiting.is_empty() { waiting = @candidates(none, 2) }
-      waiting.remove(0)
-    }
-
+    class = turns.next(@classes, edit @rng)
     episodes.push(@deal_without_search([(class, Quota { examples: 1, questions: 1 })], none))
   }
 
