@@ -168,7 +168,12 @@ pub fn draw_pairs(
   if differing > 0 { sampler.need_classes(2) }
 
   // Each kind has a run of its own, so that each goes round all the classes.
-  var episodes = sampler.singles(matching)
+  var episodes = if options.avoid_repeats {
+    sampler.varied_singles(matching)
+  } else {
+    sampler.singles(matching)
+  }
+
   for _ in 0..differing {
     episodes.push(sampler.contrast(Quota { examples: 0, questions: 1 }))
   }

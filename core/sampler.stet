@@ -4,6 +4,7 @@ import ./catalog { Catalog, Exclusion, Item, Positive, are_exclusions_of, has_re
 import ./collection { class_of, fills_both_sides, has_every_label, labels_in, usable_classes }
 import ./confusable { Confusable, Percent }
 import ./draft { Draft }
+import ./pairing
 import ./rotation { Rotation, Seesaw }
 import ./sides { Budget, Quota }
 import ./stock { Stock }
@@ -20,6 +21,9 @@ pub data Options {
   // How many dead ends the search for one trial may meet, or a whole call of `hold_out`. In a
   // trial, only classes that share sources, and have few items to spare, lead to any.
   search_limit: Positive = 100_000,
+
+  // Whether `draw_pairs` repeats a matching pair only when it has to. The other calls ignore this.
+  avoid_repeats: Bool = false,
 }
 
 // Fewer classes can fill both sides than a trial needs, or than are to be held out.
@@ -203,6 +207,32 @@ pub fn Sampler.singles(edit self, count: Size) -> List<Episode> {
   for _ in 0..count {
     class = turns.next(@classes, edit @rng)
     episodes.push(@deal_without_search([(class, Quota { examples: 1, questions: 1 })], none))
+  }
+
+  episodes
+}
+
+// Like `singles`, but a class gives all its pairs before it repeats one. The trials are in order of
+// class, and only contrasts with one item of each class may follow them.
+pub fn Sampler.varied_singles(edit self, count: Size) -> List<Episode> {
+  claim succeeds == (count == 0 or @usable() >= 1)
+  claim if succeeds { result.size == count }
+  claim if fails TooFewClasses(few) {
+    few.needed == 1 and few.usable == @usable() and few.excluded == @excluded
+  }
+
+  claim @usable() == (old self).usable() and @excluded == old @excluded
+
+  @need_classes(min(count, 1))
+
+  shares = Turns.new(@confusable, @sides).share_out(count, @classes, @catalog, edit @rng)
+  var episodes = List<Episode>()
+  for class, share in shares {
+    if share == 0 { continue }
+    parts = pairing.deal(@catalog.classes[class], share, edit @rng)
+    @stocks[class].count_uses(parts, edit @rng)
+    @classes.advance(class, share, edit @rng)
+    for part in take parts { episodes.push(Episode { classes: [part] }) }
   }
 
   episodes

@@ -25,9 +25,10 @@ test "pairs come in the numbers asked for, with their sources apart" (
   differing: u8,
   lists: Lists,
   seed: Int,
+  avoid_repeats: Bool,
 ) {
   items = items_with(tags)
-  options = options_with(lists, items, seed)
+  options = Options { ..options_with(lists, items, seed), avoid_repeats }
   drawn = draw_pairs(items, matching, differing, options)
   expect drawn.trials.count(pair => pair.is_match) == matching
   expect drawn.trials.count(pair => not pair.is_match) == differing
@@ -69,7 +70,8 @@ test "a triplet's anchor shares a class with its positive, and a source with nei
 }
 
 test "a pair's place doesn't give its answer away" {
-  trials = draw_pairs(unrelated_items([4, 4]), 100, 100).trials
+  options = Options { avoid_repeats: each(false, true) }
+  trials = draw_pairs(unrelated_items([4, 4]), 100, 100, options).trials
   expect 35 <= trials[..100].count(pair => pair.is_match) <= 65
   expect 70 <= trials.chunks_by(pair => pair.is_match).size <= 130
 }
@@ -147,7 +149,8 @@ test "pairs and triplets list the classes that they leave out, even in a draw of
 
 test "a refusal of pairs says how many classes the whole request needs" {
   items = items_of("lone:cc")
-  expect draw_pairs(items, 0, 0) succeeds
-  expect draw_pairs(items, 1, 0) fails TooFewClasses { needed: 1, usable: 0, .. }
-  expect draw_pairs(items, 1, 1) fails TooFewClasses { needed: 2, usable: 0, .. }
+  options = Options { avoid_repeats: each(false, true) }
+  expect draw_pairs(items, 0, 0, options) succeeds
+  expect draw_pairs(items, 1, 0, options) fails TooFewClasses { needed: 1, usable: 0, .. }
+  expect draw_pairs(items, 1, 1, options) fails TooFewClasses { needed: 2, usable: 0, .. }
 }
