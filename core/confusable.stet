@@ -96,6 +96,16 @@ pub fn Confusable.first(self, list: Size, count: Size) -> List<Size> {
   roster.rotation.first(count).map(member => roster.classes[member.id])
 }
 
+// The classes of the lists that trials can be built around.
+pub fn Confusable.listed(self) -> Set<Size> {
+  var listed = Set<Size>()
+  for roster in @rosters {
+    if roster.rotation.size() >= 2 { listed.extend(roster.classes) }
+  }
+
+  listed
+}
+
 // Notes the classes of a trial that was built around a list.
 pub fn Confusable.advance(edit self, list: Size, classes: [Size], edit rng: Rng) {
   edit roster = @rosters[list]

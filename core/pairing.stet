@@ -21,6 +21,13 @@ pub fn deal(class: Class, count: Size, edit rng: Rng) -> List<Part> {
   parts
 }
 
+// The number of different pairs that keep their sources apart.
+pub fn possible_pairs(class: Class) -> i128 {
+  sizes = class.sizes()
+  total = sizes.sum()
+  sizes.sum(size => i128(size) * (total - size)) / 2
+}
+
 // `partners` counts the items that it's still to be paired with.
 data Card { item: Size, pile: Size, uses: Size = 0, jitter: u64 = 0, partners: Size = 0 }
 

@@ -38,6 +38,8 @@ test "each pair is the least used item with a pair left, and its least used part
     }
   }
 
+  expect possible_pairs(Catalog.of(items).classes[0]) == possible.size / 2
+
   var uses = List.filled(items.size, 0)
   for (example, question) in pairs_of(items, count, seed) {
     if left.is_empty() { left = copy possible }

@@ -8,11 +8,11 @@ const hub: List<List<Text>> = [["0", "1"], ["0", "2"], ["0", "3"], ["0", "4"]]
 
 fn four_of_each(classes: Size) -> List<Item> { unrelated_items(List.filled(classes, 4)) }
 
-// How many of these positions each class has, in a collection from `four_of_each`.
+// How many of these positions each class has.
 fn by_class(positions: [Size], items: [Item]) -> List<Int> {
-  var counts = List.filled(items.size / 4, 0)
-  for at in positions { counts[at / 4] += 1 }
-  counts
+  var counts = Map.of(items, item => (item.label, 0))
+  for at in positions { counts[items[at].label] += 1 }
+  counts.values()
 }
 
 // Each of these has a count for each class. `questions` and `examples` are of the differing pairs.
@@ -246,4 +246,19 @@ test "classes that are in no list stay within one turn of each other" (
       .filter(class => not options.confusable.any(list => list.has("{class}")))
     expect unlisted.all(a => unlisted.all(b => turns[a] - turns[b] <= 1))
   }
+}
+
+// Some of these classes run out of pairs at once, and the others never do.
+test "a class doesn't tell whether its pair matches when repeats are avoided" (
+  classes: Classes,
+  seed: Int,
+) {
+  var rng = random.new(seed)
+  items = unrelated_items(List.filled_by(classes, _ => if rng.chance(0.5) { 2 } else { 40 }))
+  options = Options { ..any_options(classes, edit rng), avoid_repeats: true }
+  matching = 50 * classes + rng.below(1 + rng.below(500))
+  differing = 50 * classes + rng.below(1 + rng.below(500))
+  counts = PairCounts.of(draw_pairs(items, matching, differing, options).trials, items)
+  expect best_guess(counts.matching, counts.questions) <= 0.52
+  expect best_guess(counts.matching, counts.examples) <= 0.52
 }

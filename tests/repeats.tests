@@ -1,5 +1,6 @@
 // Tests the option `avoid_repeats`.
-import ../episodes { Options, Pair, Shape, draw, draw_pairs, draw_triplets, hold_out }
+import random { Rng }
+import ../episodes { Item, Options, Pair, Shape, draw, draw_pairs, draw_triplets, hold_out }
 import ./helpers { items_from, items_of, unrelated_items }
 
 fn avoiding(seed: Int) -> Options { Options { seed, avoid_repeats: true } }
@@ -80,4 +81,110 @@ test "a seed repeats its pairs, and other seeds give other ones" {
   expect drawn[7] == draw_pairs(items, 12, 0, avoiding(7)).trials
   expect Set.of(drawn.map(pairs => pairs.map(pair => (pair.example, pair.question)).sorted())).size
     == 9
+}
+
+test "an odd turn goes to the class that has a pair left" (seed: Int) {
+  expect times_drawn(draw_pairs(unrelated_items([2, 2, 3]), 4, 0, avoiding(seed)).trials) == [1; 4]
+}
+
+test "lists that ask for equal shares cause no repeat" {
+  (confusable, confusable_percent): (List<List<Text>>, Int) = each(
+    ([["0", "1"]], 0),
+    ([["0", "1"]], 10),
+    ([["0", "1"]], 50),
+    ([["0", "1"], ["2", "3"]], 50),
+    ([["0", "1"], ["2", "3"]], 100),
+    ([["0", "1", "2"]], 30),
+    ([["0", "1", "2", "3"]], 100),
+  )
+  items = unrelated_items([10; 4])
+  for seed in 0..50 {
+    options = Options { ..avoiding(seed), confusable, confusable_percent }
+    expect times_drawn(draw_pairs(items, 180, 0, options).trials).size == 180
+  }
+}
+
+test "nor does a long list that has half of the classes and half of the turns" {
+  options = Options { ..avoiding(each(0..5)), confusable: [List.filled_by(20, class => "{class}")] }
+  expect times_drawn(draw_pairs(unrelated_items([10; 40]), 1_800, 0, options).trials).size == 1_800
+}
+
+test "a list keeps its share, though it has to repeat its pairs" (seed: Int) {
+  options = Options {
+    ..avoiding(seed),
+    confusable: [["0", "1"]],
+    confusable_percent: each(50, 100),
+  }
+
+  usage = draw_pairs(unrelated_items([2, 2, 9, 9, 9]), 20, 0, options).usage
+  expect usage.classes[..2].sum(class => class.trials) >= options.confusable_percent / 5
+}
+
+// Usable classes with anything from one possible pair to dozens, whose sources are shared.
+fn mixed_items(classes: Size, edit rng: Rng) -> List<Item> {
+  items_from(List.filled_by(classes, _ => {
+    [0, 1] + List.filled_by(rng.below(1 + rng.below(10)), _ => rng.below(5))
+  }))
+}
+
+// How often each possible pair of a class was drawn, including those that weren't.
+fn times_of_possible(label: Str, pairs: [Pair], items: [Item]) -> List<Int> {
+  var times = List<Int>()
+  for a, first in items {
+    for b, second in items[..a] {
+      if first.label != label or second.label != label or first.source == second.source { continue }
+      times.push(pairs.count(pair => [pair.example, pair.question].sorted() == [b, a]))
+    }
+  }
+
+  times
+}
+
+type Classes = Int where 2 <= it <= 7
+
+test "with no lists, no draw that gives the classes equal turns has fewer repeats" (
+  classes: Classes,
+  seed: Int,
+) {
+  var rng = random.new(seed)
+  items = mixed_items(classes, edit rng)
+  matching = rng.below(1 + rng.below(100))
+  trials = draw_pairs(items, matching, rng.below(9), avoiding(seed)).trials
+  times = List.filled_by(classes, class => times_of_possible("{class}", trials, items))
+  for own in times { expect own.all(a => own.all(b => a - b <= 1)) }
+
+  // Each class gets `even` turns, and any of them may have the odd ones.
+  (even, odd) = (matching / classes, matching % classes)
+  expect times.all(own => even <= own.sum() <= even + 1)
+  expect times_drawn(trials).size
+    == times.sum(own => min(own.size, even)) + min(odd, times.count(own => own.size > even))
+}
+
+test "whatever the lists, they keep their share, and the other classes their turns" (
+  classes: Classes,
+  seed: Int,
+) {
+  var rng = random.new(seed)
+  items = mixed_items(classes, edit rng)
+  labels = List.filled_by(classes, class => "{class}")
+  confusable =
+    List.filled_by(rng.between(1, 3), _ => rng.sample(labels, rng.between(2, min(classes, 3))))
+  options = Options { ..avoiding(seed), confusable, confusable_percent: 10 * rng.below(11) }
+  matching = rng.below(1 + rng.below(100))
+  drawn = draw_pairs(items, matching, rng.below(9), options)
+
+  var listed = 0, unlisted = List<(Int, Int)>()
+  for class in drawn.usage.classes {
+    times = times_of_possible(class.label, drawn.trials, items)
+    expect times.all(a => times.all(b => a - b <= 1))
+    if confusable.any(list => list.has(class.label)) {
+      listed += times.sum()
+    } else {
+      unlisted.push((times.sum(), class.trials))
+    }
+  }
+
+  expect 100 * listed >= matching * options.confusable_percent
+  expect unlisted.all(a => unlisted.all(b => a.0 - b.0 <= 1 and a.1 - b.1 <= 1))
+  if options.confusable_percent == 100 { expect listed == matching }
 }
