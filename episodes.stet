@@ -15,6 +15,7 @@ import ./core/collection { has_different_ids, has_every_label, has_shared_source
 import ./core/confusable
 import ./core/division
 import ./core/placement { Request }
+import ./core/repeats
 import ./core/sampler { Sampler }
 import ./core/sides { Quota }
 import ./core/trial
@@ -140,6 +141,8 @@ pub fn draw_pairs(
     every pair in result.trials { pair.is_sound(items) }
   }
 
+  claim if succeeds and options.avoid_repeats { repeats.are_spread(result.trials, items) }
+
   claim if succeeds { are_exclusions_of(result.excluded, items, 1, 1) }
   claim if succeeds { result.excluded.all(each => each.reason != :fits_no_trial) }
   claim if succeeds { not has_reason(result.excluded, :sources_taken) }
@@ -183,6 +186,10 @@ pub fn draw_pairs(
   trials =
     episodes.map(episode => trial.Pair.of(episode, items) else panic("a pair broke the rules"))
   if trials.count(pair => pair.is_match) != matching { panic("the wrong number of pairs match") }
+  if options.avoid_repeats and not repeats.check_spread(trials, items) {
+    panic("a pair was repeated too soon")
+  }
+
   prove trials.map(pair => pair.episode(items)) == episodes
 
   record = usage.record(episodes, sampler.catalog, sampler.excluded, options.confusable)
