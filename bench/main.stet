@@ -15,6 +15,12 @@ fn timed<E>(title: Str, draw: fn() -> Usage fails E) fails E {
   Console.print("{title}: {(Clock.monotonic() - start).ms()} ms\n{usage}\n")
 }
 
+fn time_avoiding_repeats(title: Str, items: [Item], matching: Size, differing: Size = 0) {
+  timed("{title}, avoiding repeats", () => {
+    episodes.draw_pairs(items, matching, differing, Options { avoid_repeats: true }).usage
+  })
+}
+
 fn time_holding_out(
   title: Str,
   items: [Item],
@@ -44,6 +50,16 @@ fn main() {
   timed("photos, 100 of 1,000 classes", () => episodes.draw(photos, shape(1_000, 5, 15), 100).usage)
   timed("photos, 500,000 pairs", () => episodes.draw_pairs(photos, 250_000, 250_000).usage)
   timed("photos, 500,000 triplets", () => episodes.draw_triplets(photos, 500_000).usage)
+
+  time_avoiding_repeats("photos, 500,000 pairs", photos, 250_000, 250_000)
+  time_avoiding_repeats("two huge classes", collection(2, 100_000, (_, at) => at), 200_000)
+  time_avoiding_repeats("every pair of 400 items", collection(1, 400, (_, at) => at), 79_800)
+  time_avoiding_repeats("every pair of 2,000 items", collection(1, 2_000, (_, at) => at), 1_999_000)
+  time_avoiding_repeats("two sources, twice over", collection(1, 1_000, (_, at) => at % 2), 500_000)
+
+  // Nearly all the items have one source, so nearly none can be paired with each other.
+  lopsided = collection(2, 100_000, (_, at) => min(at, 2))
+  time_avoiding_repeats("lopsided classes", lopsided, 1_000_000, 100_000)
 
   // Twenty writers each wrote every letter once.
   letters = collection(1_600, 20, (_, at) => at)
