@@ -180,7 +180,13 @@ test "twenty lists over a few classes stay within the limit in the shortest draw
   items = four_of_each(classes)
   labels = List.filled_by(classes, label => "{label}")
   confusable = List.filled_by(20, _ => rng.sample(labels, rng.between(2, classes)))
-  options = Options { seed: rng.below(1_000_000), confusable, confusable_percent: 100 }
+  options = Options {
+    seed: rng.below(1_000_000),
+    confusable,
+    confusable_percent: 100,
+    avoid_repeats: each(false, true),
+  }
+
   counts = PairCounts.of(draw_pairs(items, 50 * classes, 50 * classes, options).trials, items)
   expect best_guess(counts.matching, counts.questions) <= 0.52
   expect best_guess(counts.matching, counts.examples) <= 0.52

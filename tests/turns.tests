@@ -55,17 +55,21 @@ test "each triplet takes the least used items that keep its sources apart" (seed
   expect not tally.uses.has(0)
 }
 
+fn pairs_besides(dealt: [Pair], take pairs: List<Pair>) -> List<Pair> {
+  for pair in dealt {
+    _ = pairs.swap_remove(pairs.find(pair) else panic("a pair was lost"))
+  }
+
+  pairs
+}
+
 // Pairs are shuffled once they're all dealt, the matching ones first. So this finds the order in
 // which they were dealt by drawing one more each time.
 fn pairs_as_dealt(items: [Item], matching: Size, differing: Size, options: Options) -> List<Pair> {
   var dealt = List<Pair>()
   for count in 1..=matching + differing {
-    var pairs = draw_pairs(items, min(count, matching), max(count - matching, 0), options).trials
-    for pair in dealt {
-      _ = pairs.swap_remove(pairs.find(pair) else panic("a pair was lost"))
-    }
-
-    dealt.push(pairs[0])
+    pairs = draw_pairs(items, min(count, matching), max(count - matching, 0), options).trials
+    dealt.push(pairs_besides(dealt, pairs)[0])
   }
 
   dealt
@@ -85,6 +89,26 @@ test "each pair takes the least used items that keep its sources apart" {
       }
 
       for at in [pair.question, pair.example] { tally.uses[at] += 1 }
+    }
+  }
+}
+
+test "a differing pair takes the least used items, after matching ones that avoided repeats" {
+  var rng = random.new(1)
+  for _ in 0..40 {
+    items = uneven_items(edit rng)
+    options = Options { ..some_options(edit rng), avoid_repeats: true }
+    matching = rng.below(150)
+    var tally = Tally.new(items), dealt = List<Pair>()
+    for differing in 0..20 {
+      for pair in pairs_besides(dealt, draw_pairs(items, matching, differing, options).trials) {
+        if differing > 0 {
+          expect tally.is_due(pair.question) and tally.is_due(pair.example, rival: pair.question)
+        }
+
+        for at in [pair.question, pair.example] { tally.uses[at] += 1 }
+        dealt.push(pair)
+      }
     }
   }
 }
