@@ -205,6 +205,8 @@ pub fn Sampler.singles(edit self, count: Size) -> List<Episode> {
 
   var turns = Turns.new(@confusable, @sides), episodes = List<Episode>()
   for _ in 0..count {
+    invariant @usable() == (old self).usable()
+
     class = turns.next(@classes, edit @rng)
     episodes.push(@deal_without_search([(class, Quota { examples: 1, questions: 1 })], none))
   }
