@@ -36,6 +36,7 @@
 - An episode's classes are in a random order.
 - Of the two classes in a triplet, the anchor goes to the one whose anchors are further behind its negatives, and a tie is settled at random. A differing pair's question goes the same way, by its classes' differing questions and examples.
 - Where either side could take as many of its least used items, a source goes to the side on which it has had less than its share. So a small source gives anchors as well as positives.
+- With `avoid_repeats`, a matching pair's example comes from the source whose examples are further behind its questions, and a tie is settled at random. A draw with more matching pairs needn't have those of a shorter one.
 - Confusable trials are spread evenly through a draw, and their number is rounded up. The same share of the matching pairs comes from the lists, and is rounded up separately.
 - A list with fewer than two usable classes is passed over, and if no list is left, every trial is an ordinary one. Lists have no effect on episodes of one class.
 - Keeping sources apart comes before keeping a list together, so a class that clashes with the rest of its list is drawn without them.

@@ -128,7 +128,8 @@ pub fn draw(
 }
 
 // Draws pairs of an example and a question, in a random order. `matching` of them have one class,
-// and `differing` have two. Confusable lists favor the same classes in both kinds.
+// and `differing` have two. Confusable lists favor the same classes in both kinds. With
+// `avoid_repeats`, a class gives all its matching pairs before it repeats one.
 pub fn draw_pairs(
   items: [Item],
   matching: Size,
