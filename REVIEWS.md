@@ -32,3 +32,38 @@ README.md or NOTES.md allows each of these, but they could hurt.
 - **A long draw can fail although its episodes are easy to find.** Take 36 classes, six for each pair of four cameras, with 50 items from each of their two cameras. Any class fits a trial of 24 classes. Drawing 1,000 episodes of 20 classes, with one example and one question, failed with `SearchLimitReached` for 17 of seeds 0 to 19. With a limit of 10 million, all 20 succeeded. README.md says that only classes with "few items to spare" meet dead ends, but these have 98 to spare. What they lack is sources.
 - **A small source may never be asked about.** With sources of 30 items and 5, and one example and five questions, the small one gave the example in all 100 trials.
 - **Two kinds of large request are slow.** With 1,000 birds taped by 2,000 people, a few of whom taped the most, 200 episodes of 100 classes took a second, of 500 classes 40 s, and of 900 classes were stopped after a minute. Holding out [6,000, 6,000] from 30,000 classes of three items that all share one source took 35 s.
+
+## 2027-01-08, at c4f6cda
+A second look at the same code, where the first didn't look. Two more bugs: a search that gives up on an easy request, and a slow draw. No panic, false refusal or wrong trial was seen. The two bugs above are still open.
+
+**Tried,** through a caller that isn't committed:
+- 2,400 calls of `hold_out` on 12 to 200 classes, built around a known answer. None gave `CannotHoldOut`, and 106 reached the limit.
+- Five and ten folds over separate sites, and holding out from up to 437,000 items over a few cameras or many recordists.
+- 3,000 draws of 2,000 episodes over shared sources, looking for items or classes that never get a turn, and episodes of up to 6,600 items.
+- 12,000 draws of pairs, with up to 40 times as many of one kind, and as many of triplets. With up to six different lists, the best guess from a class was 51.2%.
+- `avoid_repeats` with lists that don't overlap and give equal shares, which had no repeat in 5,700 draws.
+- Thousands of lists, with and without a class in common.
+
+Classes are labeled as above.
+
+### Bugs
+**1. Ten folds over about 30 sites give up, although every class has sources to spare.**
+- Input: 28 sites, with 20, 21, … 47 classes, which is 938 in all. Each site has 20 recorders of its own, and each class has one item from each recorder of its site. `hold_out(items, 1, 1, List.filled(9, 93))`, so that the rest is the tenth fold.
+- Right answer: the sets. They exist, and a class needs only 2 of its 20 sources. README.md says that "classes with sources to spare stay far below the default limit", and that only classes with "few items to spare" meet dead ends.
+- What it did: `SearchLimitReached` for all of seeds 0 to 19. Seed 0 also fails with a limit of a million, or with 100 recorders a site. With a limit of 10 million it gives the sets, in 9 s. Folds of 92 to 98 classes all fail, while 91 and 99 take 30 ms or less.
+- It isn't rare at this size. With 30 sites of random sizes, ten folds failed for 7 of 30 collections with 5 to 60 classes a site, and for 19 of 30 with 20 to 200. Five folds never failed.
+- With the 28 groups as confusable lists, and no source shared at all, it gives up even at 10 million. There the sets can't be made, so the right answer is `CannotHoldOut`.
+
+**2. A class that's in many lists makes a draw take minutes.**
+- Input: 24,001 classes of five items, where every class is easily confused with "0", as with a "background" or "other" class. So the lists are `["0", "1"]`, `["0", "2"]`, … `["0", "24000"]`. `draw_triplets(items, 500_000, options)`, with the other options left alone.
+- Right answer: the triplets in a few seconds. README.md gives three for 500,000. As many lists of the same size, `["0", "1"]`, `["1", "2"]` and so on, take 2.8 s, and no lists take 2.2 s.
+- What it did: took **150 to 170 s**. With 10,000 lists it took over a minute, and with 1,000 it took 7 s.
+- The other draws slow down too. With 10,000 lists, 100,000 pairs of each kind took 23 s against 1.3 s, and 100,000 episodes of five classes took 16 s against 2.1 s.
+
+### For the owner to decide
+README.md or NOTES.md allows each of these, but they could hurt.
+- **One class more can lose most of the items.** Once whole groups can't make up the numbers, groups are split freely, and not just the one that has to be. Take ten sites of ten classes, with 20 recorders each as in bug 1. Holding out [20, 20] keeps all 2,000 items, and [20, 21] keeps about 920. Splitting one site would lose fewer than 200. The sets that bug 1 gives at last keep 1,960 of 18,760 items.
+- **Some seeds leave nothing to tune on.** Take six cameras, and 20 classes for each choice of two or more of them, with one item from each camera chosen. Holding out [100, 100] of these 1,140 classes, with one example and one question, leaves about 270 in the rest for 89 of seeds 0 to 99. For the other 11 the rest is empty, and the call succeeds.
+- **The seed may have no say in the held-out classes.** With 200 linked classes and ten that share no source, holding out [10] gave those ten for all of 50 seeds. So the test set is just the odd ones out, however often it's drawn again.
+- **A few odd classes fail a whole draw, in place of being excluded.** Take 1,000 products with one item from "studio" and five from "customer", and ten with five and one. Episodes of five classes, with one example and five questions, are fine. Episodes of 20 failed with `SearchLimitReached` for all of seeds 0 to 19, though any 20 of the 1,000 make a trial. A limit of a million excludes the ten. With 15 odd products, it takes a limit of 10 million and 37 s.
+- **Holding out can be slow well below a million items.** Take 10,000 birds and 291,000 clips, by 5,000 people, of whom the nth taped in proportion to 1/n. With five examples and five questions, holding out [500] took 47 s, and [500, 500] gave up after 75 s. With one of each, [500, 500] took 0.3 s.
