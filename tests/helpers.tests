@@ -53,3 +53,13 @@ pub fn items_from(sources_by_class: [List<Int>]) -> List<Item> {
 
   items
 }
+
+// Sites with these numbers of classes. Each class has an item from each of its own site's sources.
+pub fn sites(sizes: [Int], sources: Size = 20) -> List<Item> {
+  var classes = List<List<Int>>()
+  for site, size in sizes {
+    classes.grow_by(size, List.filled_by(sources, at => site * sources + at))
+  }
+
+  items_from(classes)
+}

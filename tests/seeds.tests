@@ -1,6 +1,6 @@
 // Tests that the seed alone decides a draw, and that a trial's order gives nothing away.
 import ../episodes { Options, Shape, draw, draw_pairs, draw_triplets, hold_out }
-import ./helpers { items_of, unrelated_items }
+import ./helpers { items_of, sets_of, sites, unrelated_items }
 
 const shape = Shape { classes: 2, examples: 1, questions: 2 }
 const items = items_of("wren:aaabbcd owl:abeeef jay:ccfggg tit:hhhiii lone:jj")
@@ -32,6 +32,50 @@ test "a seed gives the trials and sets that it always has" {
 
   sets = hold_out(items, 1, 1, [1, 1], Options { seed: 7 }).held_out
   expect sets[0].positions == [19, 20, 21, 22, 23, 24] and sets[1].positions == [13, 14, 16, 17, 18]
+}
+
+// One number that stands for all those that seeds 0 to 19 give, in order.
+fn digest<E>(numbers_for: fn(Int) -> List<Size> fails E) -> Int fails E {
+  var sum = 0
+  for seed in 0..20 {
+    for number in numbers_for(seed) { sum = (sum * 1_009 + number + 1) % 1_000_000_007 }
+  }
+
+  sum
+}
+
+test "a seed gives the pairs that it always has, if there are no lists" {
+  (avoid_repeats, expected) = each((false, 341_426_059), (true, 494_266_094))
+  few = unrelated_items([2, 3, 3, 3, 4, 2, 5, 3, 4])
+  expect expected == digest(seed => {
+    trials = draw_pairs(few, 10 + 2 * seed, 9, Options { seed, avoid_repeats }).trials
+    trials.flat_map(pair => [pair.example, pair.question])
+  })
+}
+
+test "a seed gives the triplets and episodes that it always has, with a class in many lists" {
+  many = unrelated_items([5; 101])
+  confusable = List.filled_by(200, list => copy ["0", "{1 + list % 100}"][..])
+  expect 34_559_715 == digest(seed => {
+    drawn = draw_triplets(many, 300, Options { seed, confusable })
+    drawn.trials.flat_map(each => [each.anchor, each.positive, each.negative])
+      + drawn.usage.confusable_trials
+  })
+
+  expect 440_622_378 == digest(seed => {
+    drawn = draw(many, Shape { ..shape, classes: 5 }, 100, Options { seed, confusable })
+    parts = drawn.trials.flat_map(episode => episode.classes)
+    parts.flat_map(part => part.examples + part.questions) + drawn.usage.confusable_trials
+  })
+}
+
+test "a seed gives the sets that it always has, from whole groups or from splitting the only one" {
+  (sizes, expected): (List<Int>, Int) =
+    each(([2, 3, 4, 5, 6, 7], 993_793_716), ([1, 20, 1, 1], 6_257_652))
+  expect expected == digest(seed => {
+    division = hold_out(sites(sizes), 1, 1, [7, 8], Options { seed })
+    sets_of(division).flat_map(set => set.positions)
+  })
 }
 
 test "each seed gives other trials" {
