@@ -25,7 +25,11 @@ fn time(kind: Kind, items: [Item], options: Options) -> Duration {
 fn main() -> u8 {
   items = List.filled_by(classes * 5, at => Item { id: "{at}", label: "{at / 5}", source: "{at}" })
   chain = lists(at => [at, at + 1])
-  overlaps = [("one class in every list", lists(at => [0, at + 1]))]
+  overlaps = [
+    ("one class in every list", lists(at => [0, at + 1])),
+    ("two classes in every list", lists(at => [at + 1, 1, 0])),
+    ("ten classes that share the lists out", lists(at => [at % 10, at + 1])),
+  ]
 
   var status: u8 = 0
   for kind in Kind.all {
