@@ -29,14 +29,17 @@ fn main() -> u8 {
     ("one class in every list", lists(at => [0, at + 1])),
     ("two classes in every list", lists(at => [at + 1, 1, 0])),
     ("ten classes that share the lists out", lists(at => [at % 10, at + 1])),
+    ("one class in long lists", lists(at => [0] + List.filled_by(20, next => max(at - next, 1)))),
   ]
 
   var status: u8 = 0
   for kind in Kind.all {
+    var usual = time(kind, items, chain)
     for (title, options) in overlaps {
-      // A busy machine may slow down either draw, so a slow one is timed again.
-      is_quick = [1, 2, 3].any(_ => {
-        (usual, own) = (time(kind, items, chain), time(kind, items, options))
+      // The machine may have got busier, so if a draw is slow, both are timed again.
+      is_quick = [1, 2, 3].any(attempt => {
+        if attempt > 1 { usual = time(kind, items, chain) }
+        own = time(kind, items, options)
         Console.print("{kind.name}, {title}: {own.ms()} ms, against {usual.ms()} for a chain")
         own <= usual * 2
       })
