@@ -109,6 +109,16 @@ test "nor does a long list that has half of the classes and half of the turns" {
   expect times_drawn(draw_pairs(unrelated_items([10; 40]), 1_800, 0, options).trials).size == 1_800
 }
 
+test "nor do lists that overlap, if each class has the pairs for its share" {
+  (size, matching, confusable): (Int, Size, List<List<Text>>) =
+    each((6, 105, [["0", "1", "2", "3"], ["0", "1", "2"]]), (3, 15, [["0", "1", "2"], ["0", "1"]]))
+  items = unrelated_items([size; 8])
+  for seed in 0..1_000 {
+    trials = draw_pairs(items, matching, 0, Options { ..avoiding(seed), confusable }).trials
+    expect times_drawn(trials).size == matching
+  }
+}
+
 test "a list keeps its share, though it has to repeat its pairs" (seed: Int) {
   options = Options {
     ..avoiding(seed),
