@@ -1,7 +1,7 @@
 // Tests that a matcher which only recognizes classes, and compares nothing, can't beat chance.
-import random { Rng }
+import random
 import ../episodes { Item, Options, Pair, Triplet, draw_pairs, draw_triplets }
-import ./helpers { items_of, unrelated_items }
+import ./helpers { any_options, items_of, unrelated_items }
 
 // Class 0 is easily confused with each of the other four.
 const hub: List<List<Text>> = [["0", "1"], ["0", "2"], ["0", "3"], ["0", "4"]]
@@ -112,17 +112,6 @@ test "one usable class gives all the matching pairs, though it's in a list" {
   drawn = draw_pairs(items, 6, 0, options)
   expect PairCounts.of(drawn.trials, items).matching == [6, 0]
   expect drawn.excluded.map(each => (each.label, each.reason)) == [("1", :one_source)]
-}
-
-// Up to five lists of any length, which may overlap or repeat, at any share.
-fn any_options(classes: Size, edit rng: Rng) -> Options {
-  labels = List.filled_by(classes, label => "{label}")
-  confusable = List.filled_by(rng.below(6), _ => {
-    rng.sample(labels, rng.between(1, if rng.chance(0.5) { 2 } else { classes }))
-  })
-
-  confusable_percent = if rng.chance(0.2) { 100 } else { rng.between(0, 100) }
-  Options { seed: rng.below(1_000_000), confusable, confusable_percent }
 }
 
 // The share of right answers for a matcher that knows how often each class had each of two answers,

@@ -1,4 +1,5 @@
-import ../episodes { Division, Episode, Item, Subset }
+import random { Rng }
+import ../episodes { Division, Episode, Item, Options, Subset }
 
 // Each class is a label, a colon, and a letter for each item's source, as in "wren:aab".
 pub fn items_of(classes: Str) -> List<Item> {
@@ -62,4 +63,15 @@ pub fn sites(sizes: [Int], sources: Size = 20) -> List<Item> {
   }
 
   items_from(classes)
+}
+
+// Up to five lists of any length, which may overlap or repeat, at any share.
+pub fn any_options(classes: Size, edit rng: Rng) -> Options {
+  labels = List.filled_by(classes, label => "{label}")
+  confusable = List.filled_by(rng.below(6), _ => {
+    rng.sample(labels, rng.between(1, if rng.chance(0.5) { 2 } else { classes }))
+  })
+
+  confusable_percent = if rng.chance(0.2) { 100 } else { rng.between(0, 100) }
+  Options { seed: rng.below(1_000_000), confusable, confusable_percent }
 }
