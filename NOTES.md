@@ -1,7 +1,7 @@
 # Notes
 
 ## Open questions about the spec
-- With `avoid_repeats`, should a class that has run out of pairs give up its turns to classes that haven't? That would break rules 5, 8 and 9: a rare class would be in fewer matching pairs than differing ones, so its label would give the answer away. Those rules are kept, and a repeat "has to be" when a class's turns outnumber its possible pairs. So classes of 2 and 10 items have 46 possible pairs, but a draw of 46 has the small class's one pair 23 times.
+None.
 
 ## Rules that must always hold
 1. I get as many trials as I asked for, each with exactly the classes, examples and questions that I asked for, or else an error that says why not.
@@ -15,7 +15,7 @@
 9. In pairs and triplets, a usable class that's in no list gets its turn as often as any other such class.
 10. When I hold out sets, no class and no source is in two of them.
 11. Every item is in exactly one set, or is listed as left out with a true reason.
-12. With `avoid_repeats`, no matching pair is repeated unless it has to be, and the possible pairs of a class stay within one use of each other. It never makes a draw fail.
+12. With `avoid_repeats`, no matching pair is repeated unless it has to be, so nothing repeats if every class has enough pairs for its share. A class that hasn't keeps its share, and its possible pairs stay within one use of each other. The option never makes a draw fail.
 13. Without `avoid_repeats`, a seed gives the same trials and sets as it did before there was such an option.
 
 ## Other rules

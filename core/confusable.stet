@@ -96,14 +96,21 @@ pub fn Confusable.first(self, list: Size, count: Size) -> List<Size> {
   roster.rotation.first(count).map(member => roster.classes[member.id])
 }
 
-// The classes of the lists that trials can be built around.
-pub fn Confusable.listed(self) -> Set<Size> {
-  var listed = Set<Size>()
+// For each of this many classes, the number of lists that trials can be built around and that have
+// it.
+pub fn Confusable.memberships(self, classes: Size) -> List<Size> {
+  var memberships = List.filled(classes, Size(0))
   for roster in @rosters {
-    if roster.rotation.size() >= 2 { listed.extend(roster.classes) }
+    if roster.rotation.size() < 2 { continue }
+    for class in roster.classes { memberships[class] += 1 }
   }
 
-  listed
+  memberships
+}
+
+// The share of the trials that are built around a list.
+pub fn Confusable.share(self) -> Percent {
+  if @rosters.any(roster => roster.rotation.size() >= 2) { @percent } else { 0 }
 }
 
 // Notes the classes of a trial that was built around a list.

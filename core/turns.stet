@@ -4,6 +4,7 @@ import random { Rng }
 import ./catalog { Catalog }
 import ./confusable { Confusable }
 import ./pairing
+import ./portions { Portion }
 import ./rotation { Rotation, Seesaw }
 
 // It has its own lists and seesaw, so that the differing pairs still have their whole share.
@@ -35,7 +36,8 @@ fn Turns.next_ordinary(edit self, classes: Rotation) -> Size {
   @waiting.remove(0)
 }
 
-// How many of `count` matching pairs each class is to give, in a draw that avoids repeats.
+// How many of `count` matching pairs each class is to give, in a draw that avoids repeats. That's
+// its exact share, rounded up or down, so a class with the pairs for its share never repeats one.
 pub fn Turns.share_out(
   take self,
   count: Size,
@@ -45,75 +47,50 @@ pub fn Turns.share_out(
 ) -> List<Size> {
   claim result.sum() == count
 
-  // The lists go first, so that a class doesn't get ordinary turns just for being late in its list.
-  var from_lists = List<Size>()
+  // Dealing the turns only comes near the shares, but it shows which are due to be rounded up.
+  var dealt = List.filled(catalog.classes.size, 0)
   for _ in 0..count {
-    if @next_from_list(edit rng) is some(class) { from_lists.push(class) }
-  }
-
-  var shares = List.filled(catalog.classes.size, Size(0))
-  for turn in 0..count {
-    class = from_lists.get(turn) else @next_ordinary(classes)
+    class = @next(classes, edit rng)
     classes.advance(class, 1, edit rng)
-    shares[class] += 1
+    dealt[class] += 1
   }
 
   // The shuffle settles ties.
   var usable = classes.first(classes.size()).map(member => member.id)
   rng.shuffle(edit usable)
-  usable.sort_by(class => shares[class])
-  pairs = catalog.classes.map(class => pairing.possible_pairs(class))
-  pass_on(edit shares, usable, pairs, @confusable.listed(), from_lists.size)
-  shares
+
+  memberships = @confusable.memberships(catalog.classes.size)
+  percent = @confusable.share()
+  var turns = List.filled(catalog.classes.size, Size(0)), claimants = List<Claimant>()
+  var owed_to_lists = (count * percent).ceil_div(100)
+  for at, portion in portions.of(count, usable.map(class => memberships[class]), percent) {
+    class = usable[at]
+    is_listed = memberships[class] > 0
+    turns[class] = portion.least
+    if is_listed { owed_to_lists -= portion.least }
+    if portion.most > portion.least {
+      has_pair = portion.most <= pairing.possible_pairs(catalog.classes[class])
+      claimants.push(Claimant { class, is_listed, has_pair, lead: dealt[class] - portion.least })
+    }
+  }
+
+  for class in round_up(claimants, count - turns.sum(), max(owed_to_lists, 0)) { turns[class] += 1 }
+  turns
 }
 
-// Equal shares may come out a turn over or under, and that alone shouldn't cause a repeat. So a
-// class with more turns than `pairs` passes one to a class with a pair to spare and one or two
-// turns fewer. Passing more would let a class give the answer away. `usable` is in order of share.
-fn pass_on(
-  edit shares: [Size],
-  usable: [Size],
-  pairs: [i128],
-  listed: Set<Size>,
-  lists_share: Size,
-) {
-  claim shares.sum() == (old shares).sum()
+// A class whose share isn't a whole number. `has_pair` says whether it could take the odd turn
+// without a repeat, and `lead` is how many turns it was dealt beyond the whole ones.
+data Claimant { class: Size, is_listed: Bool, has_pair: Bool, lead: Int }
 
-  neediest = usable.first_where(class => shares[class] < pairs[class]) else return
+// Chooses the `count` classes that get an odd turn, of which at least `listed` are in a list. Those
+// that have a pair for it go first, and then those that lead.
+fn round_up(claimants: [Claimant], count: Size, listed: Size) -> List<Size> {
+  claim result.size == count
 
-  // Unlisted classes have to stay within one turn of each other, at `low` or one more.
-  unlisted = usable.filter(class => not listed.has(class)).map(class => shares[class])
-  low = max(min(shares[neediest], unlisted.first() else 0), (unlisted.last() else 0) - 1)
-
-  // These are the unlisted and the listed ones, with the fewest turns last.
-  var takers = [List<Size>(), List<Size>()]
-  for _, class in reverse usable {
-    if shares[class] < pairs[class] and (listed.has(class) or shares[class] == low) {
-      takers[Int(listed.has(class))].push(class)
-    }
-  }
-
-  // The listed classes can only lose the turns that they have beyond the lists' share.
-  var surplus = listed.keys().sum(class => shares[class]) - lists_share
-  for giver in usable {
-    if shares[giver] <= pairs[giver] or (not listed.has(giver) and shares[giver] == low) {
-      continue
-    }
-
-    own = Int(listed.has(giver))
-    for kind in [own, 1 - own] {
-      while takers[kind].last() is some(taker) and shares[taker] < shares[giver] - 2 {
-        _ = takers[kind].pop()
-      }
-
-      taker = takers[kind].last() else continue
-      if shares[taker] >= shares[giver] or surplus + kind - own < 0 { continue }
-
-      shares[giver] -= 1
-      shares[taker] += 1
-      surplus += kind - own
-      _ = takers[kind].pop()
-      break
-    }
-  }
+  // A seed's pairs depend on the order of ties, which is backward for the second kind.
+  order = claimants.filter(each => each.has_pair).sorted_by(each => -each.lead)
+    + claimants.filter(each => not each.has_pair).sorted_by(each => each.lead).reversed()
+  var chosen = Set.of(order.filter(each => each.is_listed)[..listed].map(each => each.class))
+  for each in order { chosen.add(each.class) }
+  copy chosen.keys()[..count]
 }
