@@ -181,6 +181,21 @@ test "twenty lists over a few classes stay within the limit in the shortest draw
   expect best_guess(counts.matching, counts.examples) <= 0.52
 }
 
+test "so do twenty lists that repeat each other" {
+  set_time_limit(120s)
+  (sizes, list, differing, options): (List<Int>, List<Text>, Size, Options) = each(
+    ([15, 2, 2], ["2", "0", "1"], 153, Options { confusable_percent: 92 }),
+    ([4, 4, 4], ["0", "1", "2"], 150, Options { confusable_percent: 100, avoid_repeats: true }),
+  )
+  items = unrelated_items(sizes)
+  for seed in 0..3_000 {
+    own = Options { ..options, seed, confusable: List.filled(20, list) }
+    counts = PairCounts.of(draw_pairs(items, 150, differing, own).trials, items)
+    expect best_guess(counts.matching, counts.questions) <= 0.52
+    expect best_guess(counts.matching, counts.examples) <= 0.52
+  }
+}
+
 test "a class has half as many matching pairs as it would have places in differing ones" (
   classes: Classes,
   count: u8,
