@@ -2,6 +2,7 @@
 import random
 import ../episodes { Item, Options, Pair, Triplet, draw_pairs, draw_triplets }
 import ./helpers { any_options, items_of, unrelated_items }
+import ./shares { shares_of }
 
 // Class 0 is easily confused with each of the other four.
 const hub: List<List<Text>> = [["0", "1"], ["0", "2"], ["0", "3"], ["0", "4"]]
@@ -193,6 +194,44 @@ test "so do twenty lists that repeat each other" {
     counts = PairCounts.of(draw_pairs(items, 150, differing, own).trials, items)
     expect best_guess(counts.matching, counts.questions) <= 0.52
     expect best_guess(counts.matching, counts.examples) <= 0.52
+  }
+}
+
+// A guess beats chance by a quarter of how far two kinds' counts are apart, as a share of the draw.
+// So with 50 pairs for each class, it scores at most 52% if each is two pairs a class from the
+// shares. That fails far more often than the score does, where errors can cancel.
+test "each kind of pair stays near the classes' shares, however alike the lists are" {
+  set_time_limit(120s)
+  var rng = random.new(1)
+  for seed in 0..2_000 {
+    classes = rng.between(3, 6)
+    labels = List.filled_by(classes, label => "{label}")
+    kinds = List.filled_by(1 << rng.below(6), _ => rng.sample(labels, rng.between(2, classes)))
+    lists = List.filled_by(20, _ => kinds[rng.below(kinds.size)])
+    options = Options {
+      seed,
+      confusable: lists,
+      confusable_percent: min(rng.between(20, 130), 100),
+      avoid_repeats: rng.chance(0.5),
+    }
+
+    // Lists are no less alike for their order, or for a class that can't be used.
+    items = unrelated_items(List.filled(classes, 2) + [1])
+    confusable = lists.map(list => {
+      rng.sample(list, list.size) + List.filled(rng.below(2), "{classes}")
+    })
+
+    count = 50 * classes + rng.below(20)
+    trials = draw_pairs(items, count, count, Options { ..options, confusable }).trials
+    counts = PairCounts.of(trials, items)
+    for kind in [counts.matching, counts.questions, counts.examples] {
+      var error = 0.0
+      for class, share in shares_of(count, classes, options) {
+        error += (F64(kind[class]) - share).abs()
+      }
+
+      expect error <= 2.0 * F64(classes)
+    }
   }
 }
 

@@ -9,7 +9,7 @@ const slack = 0.000_001
 
 // The lists share their part equally among their members. The other pairs lift the classes that
 // have least to one level, but no class takes more than one of a pair's two places.
-fn shares_of(count: Size, classes: Size, options: Options) -> List<F64> {
+pub fn shares_of(count: Size, classes: Size, options: Options) -> List<F64> {
   members = options.confusable.filter(list => list.size >= 2).flat_map(list => list)
   listed = if members.is_empty() { 0.0 } else { F64(options.confusable_percent) / 100.0 }
   bases = List.filled_by(classes, class => {
