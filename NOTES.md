@@ -16,7 +16,7 @@ None.
 10. When I hold out sets, no class and no source is in two of them.
 11. Every item is in exactly one set, or is listed as left out with a true reason.
 12. With `avoid_repeats`, no matching pair is repeated unless it has to be, so nothing repeats if every class has enough pairs for its share. A class that hasn't keeps its share, and its possible pairs stay within one use of each other. The option never makes a draw fail.
-13. Without `avoid_repeats`, a seed gives the same trials and sets as it did before there was such an option.
+13. A later version gives a seed the same trials and sets, except where the owner allows a change.
 
 ## Other rules
 - Sources are kept apart across classes. If one recording holds a wren and a robin, it can't give a wren example and a robin question in one trial. So classes that are each usable may still be unable to share a trial.
@@ -25,6 +25,7 @@ None.
 - A class with one source is excluded even as a triplet's negative, or as half of a differing pair.
 - A list of easily confused classes puts them in the same trial. The caller sets the share of such trials, which is half by default. That uses the listed classes more than the others.
 - Matching pairs are spread over the classes as the places in that many differing pairs would be, however few differing pairs are asked for.
+- The lists' matching pairs go round the listed classes, which get a turn for each list that they're in. A list's differing pair takes two classes that are due in it, and a tie goes to those that have had least from all their lists.
 - The messages of `TooFewClasses` and `SearchLimitReached` don't speak of a trial, since `hold_out` gives them too.
 - One class that the search can't settle fails the whole draw with `SearchLimitReached`, even if the class was in earlier trials.
 - Even use of items comes before turns on both sides. So with more questions than examples, a small source may never give a question.

@@ -4,6 +4,9 @@ import ./catalog { Catalog }
 import ./collection { has_every_label, labels_in }
 import ./rotation { Rotation }
 
+// How many of a list's classes `neediest_two` compares, so that a long list doesn't slow it down.
+const compared = 16
+
 pub type Percent = Int where 0 <= it <= 100
 
 // A list of easily confused classes has a label that no item has.
@@ -44,8 +47,26 @@ fn Roster.new(take classes: List<Size>, edit rng: Rng) -> Roster {
 pub type Confusable {
   rosters: List<Roster>,
   rotation: Rotation,
-  percent: Percent,
-  owed: Int,  // In hundredths of a trial.
+  pub readonly pace: Pace,
+
+  // For each class, the lists with two usable classes that had it at the start, and the turns that
+  // it has had in all of them.
+  pub readonly memberships: List<Size>,
+  turns: List<Size>,
+}
+
+// Spreads a share of the trials evenly through a draw, and rounds it up.
+pub type Pace {
+  pub readonly percent: Percent,
+  owed: Int = 0,  // In hundredths of a trial.
+}
+
+// Whether the next trial is one of them.
+pub fn Pace.next(edit self) -> Bool {
+  @owed += @percent
+  if @owed <= 0 { return false }
+  @owed -= 100
+  true
 }
 
 pub fn Confusable.new(
@@ -66,15 +87,19 @@ pub fn Confusable.new(
 
   // An empty list needs a size, and is retired when its turn comes.
   rotation = Rotation.new(rosters.map(roster => Size(max(roster.classes.size, 1))), edit rng)
-  Confusable { rosters, rotation, percent, owed: 0 }
+  var memberships = List.filled(catalog.classes.size, Size(0))
+  for roster in rosters {
+    if roster.classes.size < 2 { continue }
+    for class in roster.classes { memberships[class] += 1 }
+  }
+
+  pace = Pace { percent: if memberships.sum() > 0 { percent } else { 0 } }
+  Confusable { rosters, rotation, pace, memberships, turns: List.filled(catalog.classes.size, 0) }
 }
 
 // Returns the list that the next trial should be built around, or none for an ordinary trial.
 pub fn Confusable.next_list(edit self) -> Size? {
-  @owed += @percent
-  if @owed <= 0 { return none }
-  @owed -= 100
-  @due_list()
+  if @pace.next() { @due_list() } else { none }
 }
 
 // The list that's due soonest, of those that still have two usable classes.
@@ -96,28 +121,28 @@ pub fn Confusable.first(self, list: Size, count: Size) -> List<Size> {
   roster.rotation.first(count).map(member => roster.classes[member.id])
 }
 
-// For each of this many classes, the number of lists that trials can be built around and that have
-// it.
-pub fn Confusable.memberships(self, classes: Size) -> List<Size> {
-  var memberships = List.filled(classes, Size(0))
-  for roster in @rosters {
-    if roster.rotation.size() < 2 { continue }
-    for class in roster.classes { memberships[class] += 1 }
-  }
+// Two classes that are due in a list. A tie goes to those that have had least from all their lists.
+// Settled at random, it could put the same class a turn ahead in each of many lists.
+pub fn Confusable.neediest_two(self, list: Size) -> List<Size> {
+  roster = @rosters[list]
+  var due = roster.rotation.first(compared)
+  due.sort_by(member => {
+    class = roster.classes[member.id]
+    (member.turns, F64(@turns[class]) / F64(@memberships[class]))
+  })
 
-  memberships
-}
-
-// The share of the trials that are built around a list.
-pub fn Confusable.share(self) -> Percent {
-  if @rosters.any(roster => roster.rotation.size() >= 2) { @percent } else { 0 }
+  due[..2].map(member => roster.classes[member.id])
 }
 
 // Notes the classes of a trial that was built around a list.
 pub fn Confusable.advance(edit self, list: Size, classes: [Size], edit rng: Rng) {
   edit roster = @rosters[list]
   positions = classes.filter_map(class => roster.positions.get(class))
-  for at in positions { roster.rotation.advance(at, 1, edit rng) }
+  for at in positions {
+    roster.rotation.advance(at, 1, edit rng)
+    @turns[roster.classes[at]] += 1
+  }
+
   @rotation.advance(list, positions.size, edit rng)
 }
 

@@ -203,7 +203,7 @@ pub fn Sampler.singles(edit self, count: Size) -> List<Episode> {
 
   @need_classes(min(count, 1))
 
-  var turns = Turns.new(@confusable, @sides), episodes = List<Episode>()
+  var turns = Turns.new(@confusable, edit @rng), episodes = List<Episode>()
   for _ in 0..count {
     invariant @usable() == (old self).usable()
 
@@ -227,7 +227,7 @@ pub fn Sampler.varied_singles(edit self, count: Size) -> List<Episode> {
 
   @need_classes(min(count, 1))
 
-  shares = Turns.new(@confusable, @sides).share_out(count, @classes, @catalog, edit @rng)
+  shares = Turns.new(@confusable, edit @rng).share_out(count, @classes, @catalog, edit @rng)
   var episodes = List<Episode>()
   for class, share in shares {
     if share == 0 { continue }
@@ -248,7 +248,14 @@ pub fn Sampler.contrast(edit self, quota: Quota) -> Episode {
 
   @need_classes(2)
   list = @confusable.next_list()
-  candidates = @candidates(list, 2)
+
+  // Differing pairs have to keep close to the classes' shares, since the matching ones do.
+  is_pair = quota.examples == 0
+  candidates = if list is some(id) and is_pair {
+    @confusable.neediest_two(id)
+  } else {
+    @candidates(list, 2)
+  }
 
   // Each class has to be on both sides about equally, however many trials it's in, or it would give
   // the answer away.

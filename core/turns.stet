@@ -2,31 +2,37 @@
 // places in a run of differing pairs, or a class would show which kind of pair it's in.
 import random { Rng }
 import ./catalog { Catalog }
-import ./confusable { Confusable }
+import ./confusable { Confusable, Pace }
 import ./pairing
 import ./portions { Portion }
-import ./rotation { Rotation, Seesaw }
+import ./rotation { Rotation }
 
-// It has its own lists and seesaw, so that the differing pairs still have their whole share.
-pub type Turns { confusable: Confusable, sides: Seesaw, waiting: List<Size> }
+// The lists' turns go round their classes, which get one for each list that they're in. Going round
+// each list by itself would let a class's odd turns add up. The rotation's ids are positions in
+// `listed`.
+pub type Turns {
+  pace: Pace,
+  memberships: List<Size>,
+  listed: List<Size>,
+  rotation: Rotation,
+  waiting: List<Size> = [],
+}
 
-pub fn Turns.new(take confusable: Confusable, take sides: Seesaw) -> Turns {
-  Turns { confusable, sides, waiting: [] }
+pub fn Turns.new(confusable: Confusable, edit rng: Rng) -> Turns {
+  memberships = confusable.memberships
+  listed =
+    List.filled_by(memberships.size, class => Size(class)).filter(class => memberships[class] > 0)
+  rotation = Rotation.new(listed.map(class => memberships[class]), edit rng)
+  Turns { pace: confusable.pace, memberships, listed, rotation }
 }
 
 // The caller has to advance the class that this returns.
 pub fn Turns.next(edit self, classes: Rotation, edit rng: Rng) -> Size {
-  @next_from_list(edit rng) else @next_ordinary(classes)
-}
+  if not @pace.next() { return @next_ordinary(classes) }
 
-// Returns none if the next turn isn't a list's.
-fn Turns.next_from_list(edit self, edit rng: Rng) -> Size? {
-  list = try @confusable.next_list()
-
-  // It's the class that would give a differing pair's question.
-  due = @confusable.first(list, 2)
-  @confusable.advance(list, due, edit rng)
-  @sides.order(due[0], due[1], edit rng).0
+  at = @rotation.first(1)[0].id
+  @rotation.advance(at, 1, edit rng)
+  @listed[at]
 }
 
 fn Turns.next_ordinary(edit self, classes: Rotation) -> Size {
@@ -59,13 +65,12 @@ pub fn Turns.share_out(
   var usable = classes.first(classes.size()).map(member => member.id)
   rng.shuffle(edit usable)
 
-  memberships = @confusable.memberships(catalog.classes.size)
-  percent = @confusable.share()
+  percent = @pace.percent
   var turns = List.filled(catalog.classes.size, Size(0)), claimants = List<Claimant>()
   var owed_to_lists = (count * percent).ceil_div(100)
-  for at, portion in portions.of(count, usable.map(class => memberships[class]), percent) {
+  for at, portion in portions.of(count, usable.map(class => @memberships[class]), percent) {
     class = usable[at]
-    is_listed = memberships[class] > 0
+    is_listed = @memberships[class] > 0
     turns[class] = portion.least
     if is_listed { owed_to_lists -= portion.least }
     if portion.most > portion.least {

@@ -200,6 +200,14 @@ test "so do twenty lists that repeat each other" {
 // A guess beats chance by a quarter of how far two kinds' counts are apart, as a share of the draw.
 // So with 50 pairs for each class, it scores at most 52% if each is two pairs a class from the
 // shares. That fails far more often than the score does, where errors can cancel.
+fn expect_near_shares(counts: PairCounts, shares: [F64]) {
+  for kind in [counts.matching, counts.questions, counts.examples] {
+    var error = 0.0
+    for class, share in shares { error += (F64(kind[class]) - share).abs() }
+    expect error <= 2.0 * F64(shares.size)
+  }
+}
+
 test "each kind of pair stays near the classes' shares, however alike the lists are" {
   set_time_limit(120s)
   var rng = random.new(1)
@@ -223,15 +231,24 @@ test "each kind of pair stays near the classes' shares, however alike the lists 
 
     count = 50 * classes + rng.below(20)
     trials = draw_pairs(items, count, count, Options { ..options, confusable }).trials
-    counts = PairCounts.of(trials, items)
-    for kind in [counts.matching, counts.questions, counts.examples] {
-      var error = 0.0
-      for class, share in shares_of(count, classes, options) {
-        error += (F64(kind[class]) - share).abs()
-      }
+    expect_near_shares(PairCounts.of(trials, items), shares_of(count, classes, options))
+  }
+}
 
-      expect error <= 2.0 * F64(classes)
-    }
+test "and with twenty different lists that each have nearly all the classes" {
+  set_time_limit(120s)
+  items = unrelated_items([2; 6])
+  labels = List.filled_by(6, label => "{label}")
+  var lists = Set<List<Text>>()
+  for a in labels {
+    for b in labels { lists.add(labels.filter(label => label != a and label != b)) }
+  }
+
+  for seed in 0..1_000 {
+    options = Options { seed, confusable: lists.keys()[..20], confusable_percent: 100 }
+    count = 300 + seed % 10
+    counts = PairCounts.of(draw_pairs(items, count, count, options).trials, items)
+    expect_near_shares(counts, shares_of(count, 6, options))
   }
 }
 

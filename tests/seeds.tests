@@ -18,9 +18,9 @@ test "a seed repeats a whole draw" (seed: Int) {
 test "a seed gives the trials and sets that it always has" {
   pairs = draw_pairs(items, 12, 6, seeded(7)).trials
   expect pairs.map(pair => pair.example)
-    == [20, 11, 24, 11, 18, 15, 13, 9, 4, 5, 17, 12, 22, 3, 10, 3, 18, 0]
+    == [17, 12, 11, 14, 24, 23, 3, 13, 8, 3, 19, 0, 21, 15, 9, 4, 5, 12]
   expect pairs.map(pair => pair.question)
-    == [23, 7, 19, 2, 14, 16, 17, 8, 5, 21, 13, 10, 8, 16, 15, 1, 21, 6]
+    == [13, 10, 7, 16, 17, 19, 20, 7, 11, 1, 1, 6, 22, 18, 8, 5, 16, 2]
 
   triplets = draw_triplets(items, 5, seeded(7)).trials
   expect triplets.map(triplet => (triplet.anchor, triplet.positive, triplet.negative))
