@@ -1,5 +1,6 @@
 // Tests which groups `hold_out` splits, when whole ones can't make up the numbers.
-import ../episodes { Division, Options, hold_out }
+import random { Rng }
+import ../episodes { Division, Options, Positive, hold_out }
 import ./helpers { sets_of, sites }
 
 fn class_counts(division: Division) -> List<Size> { sets_of(division).map(set => set.labels.size) }
@@ -62,4 +63,50 @@ test "lists may make one set split two sites" (seed: Int) {
   division = hold_out(sites([6, 8]), 1, 1, [7], options)
   expect class_counts(division) == [7, 7] and split_sites(division, [6, 8]) == [0, 1]
   expect division.held_out[0].confusable.map(list => list.size).sorted() == [0, 0, 3, 4]
+}
+
+// Up to nine sets, which take anything from a few of the classes to all of them.
+fn any_counts(classes: Int, edit rng: Rng) -> List<Positive> {
+  total = if rng.chance(0.3) { classes } else { rng.between(1, classes) }
+  cuts = rng.sample(List.filled_by(total - 1, at => at + 1), min(rng.below(9), total - 1))
+  ends = [0] + cuts.sorted() + [total]
+  List.filled_by(ends.size - 1, at => Positive(ends[at + 1] - ends[at]))
+}
+
+fn expect_few_splits(sizes: [Int], counts: [Positive], options: Options, sources: Size = 20) {
+  division = hold_out(sites(sizes, sources), 1, 1, counts, options)
+  expect division.excluded.is_empty()
+  expect split_sites(division, sizes, sources).size <= counts.size
+}
+
+test "with sources to spare, no more sites are split than there are held-out sets" (seed: Int) {
+  var rng = random.new(seed)
+  least = rng.between(1, 12)
+  sizes = List.filled_by(rng.between(1, 14), _ => least + rng.below(1 + rng.below(20)))
+  expect_few_splits(sizes, any_counts(sizes.sum(), edit rng), Options { seed })
+}
+
+test "nor with lists that aren't in the way" (seed: Int) {
+  // Only the last site can give an odd number of classes.
+  options = Options { seed, confusable: lists_of(List.filled(145, 2)) }
+  counts: List<Positive> = each([25], [295], [21, 41, 60], [101, 99, 100])
+  expect_few_splits([10; 30], counts, options)
+}
+
+test "nor if a site only has the sources for some of the sets" (seed: Int) {
+  // Each has the sources for two held-out sets and the rest.
+  expect_few_splits([10; 12], List.filled(9, 3), Options { seed }, sources: 6)
+}
+
+test "a site with sources to spare is split before one that would lose classes" (seed: Int) {
+  // Only the last site has more than two sources.
+  items =
+    sites([10; 8]).filter(item => class_of(item.label) >= 70 or class_of(item.source) % 20 < 2)
+  division = hold_out(items, 1, 1, [25], Options { seed })
+  expect class_counts(division) == [25, 55]
+}
+
+test "if every site would lose classes, each set still splits just one" (seed: Int) {
+  division = hold_out(sites([10; 40], 3), 1, 1, List.filled(9, 25), Options { seed })
+  expect split_sites(division, [10; 40], 3).size == 9 and division.excluded.size == 45
 }
