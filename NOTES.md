@@ -17,6 +17,7 @@ None.
 11. Every item is in exactly one set, or is listed as left out with a true reason.
 12. With `avoid_repeats`, no matching pair is repeated unless it has to be, so nothing repeats if every class has enough pairs for its share. A class that hasn't keeps its share, and its possible pairs stay within one use of each other. The option never makes a draw fail.
 13. A later version gives a seed the same trials and sets, except where the owner allows a change.
+14. Where sources are plentiful and no list is in the way, I get my sets, with no more groups split than there are held-out sets. A group that isn't split loses nothing usable.
 
 ## Other rules
 - Sources are kept apart across classes. If one recording holds a wren and a robin, it can't give a wren example and a robin question in one trial. So classes that are each usable may still be unable to share a trial.
@@ -47,4 +48,5 @@ None.
 - A set's labels are in the order in which they first appear among all the items. So are `hold_out`'s exclusions, whatever their reasons.
 - Lists that share a usable class are held out together or not at all. A list's classes that aren't held out join the rest, or are excluded, one by one.
 - `hold_out` starts its search afresh with twice as many dead ends each time, and they all count towards `search_limit`. So a call may give up although one unbroken search of that length would have settled it.
+- Cutting one group gets a tenth of the dead ends that are left. If its sources can't serve some number of sets within that, it isn't tried for as many again.
 - If the numbers to hold out add up to more than an Int can hold, `TooFewClasses` gives the largest Int as `needed`.

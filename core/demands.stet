@@ -67,6 +67,23 @@ pub fn Demands.new(
   Demands { classes, kinds, users, examples, questions }
 }
 
+// The demands of one group alone, with its classes numbered by their positions. Its sources get new
+// numbers too, and the list has the old ones.
+pub fn Demands.of_group(self, group: [Size]) -> (Demands, List<Size>) {
+  var classes = group.map(class => @classes[class])
+  var numbers = Map<Size, Size>(), users = List<List<User>>()
+  for class, edit need in classes {
+    for edit stake in need.shared {
+      stake.source = numbers.get_or_insert(stake.source, numbers.size)
+      users.grow_to(numbers.size, [])
+      users[stake.source].push(User { class, size: stake.size })
+    }
+  }
+
+  kinds = group.map(class => @kinds[class])
+  (Demands { classes, kinds, users, examples: @examples, questions: @questions }, numbers.keys())
+}
+
 // The items that a class has beyond what both sides need, if it has just some of its shared
 // sources.
 pub fn Demands.spare(self, class: Size, has_source: fn(Size) -> Bool) -> Int {
@@ -93,15 +110,21 @@ pub fn Demands.is_met(self, class: Size, has_source: fn(Size) -> Bool) -> Bool {
 // The functions below only count sources. A search would have to try every way of dealing them out
 // to find that 20 writers can't give three sets 7 each.
 
+// Whether held-out sets of these sizes certainly can't be taken from these groups.
+pub fn Demands.cannot_be_met(self, groups: [List<Size>], counts: [Size]) -> Bool {
+  @need_too_many_sources(groups.flat_map(group => group), counts)
+    or @need_too_many_groups(groups, counts)
+}
+
 // Whether held-out sets of these sizes certainly need more sources than there are.
-pub fn Demands.need_too_many_sources(self, usable: [Size], counts: [Size]) -> Bool {
+fn Demands.need_too_many_sources(self, usable: [Size], counts: [Size]) -> Bool {
   rising = usable.map(class => @classes[class].fewest).sorted()
   counts.sum(count => rising[count - 1]) > @users.count(users => not users.is_empty())
 }
 
 // Whether held-out sets of these sizes certainly need parts of more groups than can be had, since a
 // group only has the sources to be in so many sets.
-pub fn Demands.need_too_many_groups(self, groups: [List<Size>], counts: [Size]) -> Bool {
+fn Demands.need_too_many_groups(self, groups: [List<Size>], counts: [Size]) -> Bool {
   var reach = List<Int>(), parts = 0  // `reach` has the sizes of the largest groups, added up.
   for group in groups.sorted_by(each => -each.size) {
     reach.push((reach.last() else 0) + group.size)

@@ -3,6 +3,7 @@
 import random { Rng }
 import ./allotment { Allotment }
 import ./catalog { Catalog, Positive }
+import ./cutting
 import ./demands { Demands }
 import ./links
 import ./packing
@@ -13,6 +14,9 @@ import ./sides { Budget, OutOfDeadEnds }
 
 // The set of each class and each source in a catalog, if it has one.
 pub data Placement { sets: List<Size?>, owners: List<Size?> }
+
+// The number of classes in all the sets.
+pub fn Placement.size(self) -> Size { @sets.count(set => set is not none) }
 
 // `counts` adds up to no more than the usable classes.
 pub data Request {
@@ -90,11 +94,27 @@ fn split_groups(
 ) -> Placement? {
   Request { usable, lists, counts, examples, questions } = request
   demands = Demands.new(catalog, usable, examples, questions, edit rng)
-  if demands.need_too_many_sources(usable, counts) or demands.need_too_many_groups(groups, counts) {
-    return none
+  if demands.cannot_be_met(groups, counts) { return none }
+
+  // With only one group to split, there's no choosing among them.
+  bundles = links.bundles(usable, lists)
+  if groups.count(group => group.size > 1) > 1 {
+    cut = cutting.cut(groups, bundles, counts, demands, budget.dead_ends, rng)
+    if cut is not none { return cut }
   }
 
-  var bundles = links.bundles(usable, lists)
+  search(bundles, counts, demands, edit budget, edit rng)
+}
+
+// Makes up the held-out sets from any of these bundles. Returns none if there's certainly no way.
+pub fn search(
+  take bundles: List<List<Size>>,
+  counts: [Size],
+  demands: Demands,
+  edit budget: Budget,
+  edit rng: Rng,
+) -> Placement? {
+  classes = bundles.sum(bundle => bundle.size)
   var allotment = try budget.restarting((earlier, edit own) => {
     rng.shuffle(edit bundles)
     if earlier > 0 {
@@ -104,7 +124,7 @@ fn split_groups(
 
     // The seed's own order stands, unless it's hard to settle or compact sets lose fewer classes.
     plain = try allot(bundles, counts, :in_order, demands, edit own, edit rng)
-    if plain.size() == usable.size { return some(plain) }
+    if plain.size() == classes { return some(plain) }
     other = allot(bundles, counts, :compact, demands, edit own, edit rng) catch OutOfDeadEnds(_) {
       none
     }
@@ -112,7 +132,7 @@ fn split_groups(
     if other is some(compact) and compact.size() > plain.size() { other } else { some(plain) }
   })
 
-  var sources = List.filled_by(catalog.sources.size, source => Size(source))
+  var sources = List.filled_by(demands.users.size, source => Size(source))
   rng.shuffle(edit sources)
   allotment.release_spare(sources)
   Placement { sets: allotment.sets, owners: allotment.owners }

@@ -18,7 +18,7 @@ pub data Options {
   confusable: List<List<Text>> = [],
   confusable_percent: Percent = 50,
 
-  // How many dead ends the search for one trial may meet, or a whole call of `hold_out`. In a
+  // How many dead ends the search for one trial may meet, or each stage of `hold_out`. In a
   // trial, only classes that share sources, and have few items to spare, lead to any.
   search_limit: Positive = 100_000,
 

@@ -98,6 +98,19 @@ pub fn Budget.restarting<T: Owned>(
   }
 }
 
+// Gives a tenth of the dead ends to a search that there are other ways round. Returns none if that
+// finds nothing or runs out.
+pub fn Budget.sparingly<T: Owned>(
+  edit self,
+  attempt: fn(edit Budget) -> T? fails OutOfDeadEnds,
+) -> T? {
+  var own = Budget { dead_ends: @dead_ends.ceil_div(10) }
+  @dead_ends -= own.dead_ends
+  answer = attempt(edit own) catch _ { none }
+  @dead_ends += own.dead_ends
+  answer
+}
+
 // Looks for sides that meet every demand. Sources that aren't needed are left without one.
 pub fn divide(demands: [Demand], edit budget: Budget) -> Verdict {
   var search = Search { sides: Map(), choices: [] }
