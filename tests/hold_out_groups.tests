@@ -110,3 +110,22 @@ test "if every site would lose classes, each set still splits just one" (seed: I
   division = hold_out(sites([10; 40], 3), 1, 1, List.filled(9, 25), Options { seed })
   expect split_sites(division, [10; 40], 3).size == 9 and division.excluded.size == 45
 }
+
+const fold_sites: List<Int> = List.filled_by(28, site => 20 + site)
+
+test "ten folds over 28 sites don't give up" {
+  set_time_limit(120s)
+  options = Options { seed: each(0..20) }
+  division = hold_out(sites(fold_sites), 1, 1, List.filled(9, 93), options)
+  expect class_counts(division) == List.filled(9, 93) + [101] and division.excluded.is_empty()
+  expect split_sites(division, fold_sites).size <= 9 and items_kept(division) >= 11_020
+}
+
+test "nor do folds of the sizes around that" {
+  set_time_limit(120s)
+  expect_few_splits(fold_sites, List.filled(9, each(92..=98)), Options {})
+}
+
+test "folds that whole sites make up keep every item" {
+  expect items_kept(hold_out(sites(fold_sites), 1, 1, List.filled(9, each(91, 99)))) == 18_760
+}
