@@ -86,7 +86,18 @@ test "with sources to spare, no more sites are split than there are held-out set
   expect_few_splits(sizes, any_counts(sizes.sum(), edit rng), Options { seed })
 }
 
-test "nor with lists that aren't in the way" (seed: Int) {
+test "and no limit is too low for that" {
+  var rng = random.new(1)
+  for seed in 0..100 {
+    // Equal folds of a few sites each are the hardest to make up from whole ones.
+    folds = rng.between(3, 6)
+    sizes = List.filled_by(3 * folds, _ => rng.between(5, 16))
+    counts = List.filled(folds - 1, Positive(sizes.sum() / folds))
+    expect_few_splits(sizes, counts, Options { seed, search_limit: 1 << rng.below(5) })
+  }
+}
+
+test "no more are split with lists that aren't in the way" (seed: Int) {
   // Only the last site can give an odd number of classes.
   options = Options { seed, confusable: lists_of(List.filled(145, 2)) }
   counts: List<Positive> = each([25], [295], [21, 41, 60], [101, 99, 100])
