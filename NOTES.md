@@ -47,6 +47,6 @@ None.
 - For `hold_out`, "every class has every source equally" means that a class has the same number of items from each source.
 - A set's labels are in the order in which they first appear among all the items. So are `hold_out`'s exclusions, whatever their reasons.
 - Lists that share a usable class are held out together or not at all. A list's classes that aren't held out join the rest, or are excluded, one by one.
-- `hold_out` starts its search afresh with twice as many dead ends each time, and they all count towards `search_limit`. So a call may give up although one unbroken search of that length would have settled it.
+- Each stage of `hold_out` has the whole `search_limit`: looking for whole groups, cutting a line of groups, cutting it so as to exclude no class, and splitting any group. A search starts afresh with twice as many dead ends each time, and they all count towards the limit. So a call may give up although one unbroken search of that length would have settled it.
 - Cutting one group gets a tenth of the dead ends that are left. If its sources can't serve some number of sets within that, it isn't tried for as many again.
 - If the numbers to hold out add up to more than an Int can hold, `TooFewClasses` gives the largest Int as `needed`.

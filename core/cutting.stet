@@ -4,8 +4,9 @@
 // A group whose lists or sources don't allow the cut waits for the next set. If the line runs out,
 // other orders are tried, but not all of them, so this may miss a way that exists.
 import random { Rng }
+import ./catalog { Positive }
 import ./demands { Demands }
-import ./packing { Pieces }
+import ./packing
 import ./placement { Placement }
 import ./sides { Budget, OutOfDeadEnds }
 
@@ -29,7 +30,7 @@ pub fn cut(
   bundles: [List<Size>],
   counts: [Size],
   demands: Demands,
-  search_limit: Size,
+  search_limit: Positive,
   take rng: Rng,
 ) -> Placement? {
   var line = Line {
@@ -66,7 +67,7 @@ fn gather(groups: [List<Size>], bundles: [List<Size>], sets: Size) -> List<Group
   })
 }
 
-fn Line.arrange(edit self, search_limit: Size) -> Placement? {
+fn Line.arrange(edit self, search_limit: Positive) -> Placement? {
   var budget = Budget { dead_ends: search_limit }
   for earlier in 0..orders {
     if not @has_enough() { break }

@@ -39,11 +39,11 @@ CannotHoldOut is Shown {
 // Returns none if there's certainly no way.
 pub fn place(request: Request, catalog: Catalog, options: Options) -> Placement?
     fails SearchLimitReached {
-  var rng = random.new(options.seed), budget = Budget { dead_ends: options.search_limit }
+  var rng = random.new(options.seed)
   groups = links.groups(request.usable, request.lists, catalog)
   found = {
-    whole_groups(groups, request.counts, catalog, edit budget, edit rng)
-      else split_groups(groups, request, catalog, edit budget, edit rng)
+    whole_groups(groups, request.counts, catalog, options.search_limit, edit rng)
+      else split_groups(groups, request, catalog, options.search_limit, edit rng)
   } catch OutOfDeadEnds(_) {
     largest = groups.max_by(group => group.size) else panic("a search needs classes")
     fail SearchLimitReached {
@@ -58,16 +58,18 @@ pub fn place(request: Request, catalog: Catalog, options: Options) -> Placement?
   placement
 }
 
-// No source has an owner yet, since only one set has each.
+// Returns none if there's no way, or if the limit doesn't settle that. No source has an owner yet,
+// since only one set has each.
 fn whole_groups(
   groups: [List<Size>],
   counts: [Size],
   catalog: Catalog,
-  edit budget: Budget,
+  search_limit: Positive,
   edit rng: Rng,
 ) -> Placement? {
   pieces = packing.pieces_of(groups.map(group => group.size))
-  plan = try packing.pack(pieces, counts, edit budget, edit rng)
+  var budget = Budget { dead_ends: search_limit }
+  plan = try (packing.pack(pieces, counts, edit budget, edit rng) catch OutOfDeadEnds(_) { none })
 
   var sets_by_size = Map<Size, List<Size>>()
   for set, own in plan {
@@ -89,7 +91,7 @@ fn split_groups(
   groups: [List<Size>],
   request: Request,
   catalog: Catalog,
-  edit budget: Budget,
+  search_limit: Positive,
   edit rng: Rng,
 ) -> Placement? {
   Request { usable, lists, counts, examples, questions } = request
@@ -99,10 +101,11 @@ fn split_groups(
   // With only one group to split, there's no choosing among them.
   bundles = links.bundles(usable, lists)
   if groups.count(group => group.size > 1) > 1 {
-    cut = cutting.cut(groups, bundles, counts, demands, budget.dead_ends, rng)
+    cut = cutting.cut(groups, bundles, counts, demands, search_limit, rng)
     if cut is not none { return cut }
   }
 
+  var budget = Budget { dead_ends: search_limit }
   search(bundles, counts, demands, edit budget, edit rng)
 }
 
