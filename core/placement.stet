@@ -18,6 +18,10 @@ pub data Placement { sets: List<Size?>, owners: List<Size?> }
 // The number of classes in all the sets.
 pub fn Placement.size(self) -> Size { @sets.count(set => set is not none) }
 
+fn Placement.splits(self, group: [Size]) -> Bool {
+  group.any(class => @sets[class] != @sets[group[0]])
+}
+
 // `counts` adds up to no more than the usable classes.
 pub data Request {
   usable: List<Size>,
@@ -100,13 +104,39 @@ fn split_groups(
 
   // With only one group to split, there's no choosing among them.
   bundles = links.bundles(usable, lists)
-  if groups.count(group => group.size > 1) > 1 {
-    cut = cutting.cut(groups, bundles, counts, demands, search_limit, rng)
-    if cut is not none { return cut }
+  has_choice = groups.count(group => group.size > 1) > 1
+  if has_choice and cutting.cut(groups, bundles, counts, demands, search_limit, rng) is some(cut) {
+    return cut
   }
 
   var budget = Budget { dead_ends: search_limit }
-  search(bundles, counts, demands, edit budget, edit rng)
+  found = try search(bundles, counts, demands, edit budget, edit rng)
+  with_fewer_splits(found, groups, request, demands, edit budget, edit rng) else found
+}
+
+// Searches again with only some of the groups that `found` split, first as many as there are
+// held-out sets and then twice as many each time. It takes the first way that excludes no more.
+fn with_fewer_splits(
+  found: Placement,
+  groups: [List<Size>],
+  request: Request,
+  demands: Demands,
+  edit budget: Budget,
+  edit rng: Rng,
+) -> Placement? {
+  var split = groups.filter(group => found.splits(group)), allowed = request.counts.size
+  whole = groups.filter(group => not found.splits(group))
+  while allowed < split.size {
+    // A group is kept together in the same way as a list.
+    rng.shuffle(edit split)
+    bundles = links.bundles(request.usable, request.lists + whole + split[allowed..])
+    other =
+      budget.sparingly((edit own) => search(bundles, request.counts, demands, edit own, edit rng))
+    if other is some(fewer) and fewer.size() >= found.size() { return other }
+    allowed *= 2
+  }
+
+  none
 }
 
 // Makes up the held-out sets from any of these bundles. Returns none if there's certainly no way.

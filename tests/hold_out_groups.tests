@@ -65,6 +65,21 @@ test "lists may make one set split two sites" (seed: Int) {
   expect division.held_out[0].confusable.map(list => list.size).sorted() == [0, 0, 3, 4]
 }
 
+test "but that doesn't split all the others" {
+  // Only a list of three and one of four make up the last seven classes.
+  sizes = [12; 40]
+  items = sites(sizes)
+  confusable = lists_of(List.filled(80, 3) + List.filled(60, 4))
+  var splits = 0
+  for seed in 0..20 {
+    division = hold_out(items, 1, 1, [127], Options { seed, confusable })
+    expect class_counts(division) == [127, 353]
+    splits += split_sites(division, sizes).size
+  }
+
+  expect splits <= 20 * 4
+}
+
 // Up to nine sets, which take anything from a few of the classes to all of them.
 fn any_counts(classes: Int, edit rng: Rng) -> List<Positive> {
   total = if rng.chance(0.3) { classes } else { rng.between(1, classes) }
