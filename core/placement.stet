@@ -125,11 +125,13 @@ fn with_fewer_splits(
   edit rng: Rng,
 ) -> Placement? {
   var split = groups.filter(group => found.splits(group)), allowed = request.counts.size
-  whole = groups.filter(group => not found.splits(group))
   while allowed < split.size {
     // A group is kept together in the same way as a list.
     rng.shuffle(edit split)
-    bundles = links.bundles(request.usable, request.lists + whole + split[allowed..])
+    var together = groups.filter(group => not found.splits(group))
+    together.extend(split[allowed..])
+    together.extend(request.lists)
+    bundles = links.bundles(request.usable, together)
     other =
       budget.sparingly((edit own) => search(bundles, request.counts, demands, edit own, edit rng))
     if other is some(fewer) and fewer.size() >= found.size() { return other }
