@@ -107,6 +107,15 @@ fn main() {
   time_holding_out("articles, 4,800 sets held out", articles, 1, List.filled(4_800, 5))
   time_holding_out("words, needing half their writers", words, 5, [30, 30])
 
+  // Each site has ten classes, and 20 sources of its own.
+  fields = collection(50_000, 20, (class, at) => class / 10 * 20 + at)
+  time_holding_out(
+    "a million at 5,000 sites, 1,000 sets held out",
+    fields,
+    1,
+    List.filled(1_000, 45),
+  )
+
   // Each class shares its 20 sources with its neighbors.
   ring = collection(10_000, 100, (class, at) => (class + at / 5) % 10_000)
   time_holding_out("a million in a ring, 1,000 and 1,000 held out", ring, 5, [1_000, 1_000])

@@ -19,7 +19,7 @@ pub data Options {
   confusable_percent: Percent = 50,
 
   // How many dead ends the search for one trial may meet, or each stage of `hold_out`. In a
-  // trial, only classes that share sources, and have few items to spare, lead to any.
+  // trial, only classes that share sources lead to any.
   search_limit: Positive = 100_000,
 
   // Whether `draw_pairs` repeats a matching pair only when it has to. The other calls ignore this.
