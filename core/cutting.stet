@@ -10,6 +10,7 @@ import ./packing
 import ./placement { Placement }
 import ./sides { Budget, OutOfDeadEnds }
 
+// How many orders are tried. README.md gives this number.
 const orders = 20
 
 // `bundles` are of positions in `classes`. `reach` is the most held-out sets that it may be cut
@@ -56,17 +57,22 @@ pub fn cut(
   line.arrange(search_limit) else first
 }
 
+// Gives each group its own bundles. One that has just one can't be cut.
 fn gather(groups: [List<Size>], bundles: [List<Size>], sets: Size) -> List<Group> {
   bundle_by_first = Map.of(bundles, bundle => (bundle[0], bundle))
-  groups.map(classes => {
-    positions = Map.of_pairs(List.filled_by(classes.size, at => (classes[at], Size(at))))
-    own = classes.filter_map(
-      class => bundle_by_first.get(class).map(bundle => bundle.map(each => positions[each]))
-    )
+  groups.map(group => {
+    var classes = List<Size>(), own = List<List<Size>>()
+    for first in group {
+      bundle = bundle_by_first.get(first) else continue
+      own.push(List.filled_by(bundle.size, at => classes.size + at))
+      classes.extend(bundle)
+    }
+
     Group { classes, reach: if own.size > 1 { sets } else { 0 }, bundles: own }
   })
 }
 
+// Tries one order after another, until one fills the sets.
 fn Line.arrange(edit self, search_limit: Positive) -> Placement? {
   var budget = Budget { dead_ends: search_limit }
   for earlier in 0..orders {

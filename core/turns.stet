@@ -4,7 +4,7 @@ import random { Rng }
 import ./catalog { Catalog }
 import ./confusable { Confusable, Pace }
 import ./pairing
-import ./portions { Portion }
+import ./portions
 import ./rotation { Rotation }
 
 // The lists' turns go round their classes, which get one for each list that they're in. Going round
