@@ -90,6 +90,7 @@ data Claimant { class: Size, is_listed: Bool, has_pair: Bool, lead: Int }
 // Chooses the `count` classes that get an odd turn, of which at least `listed` are in a list. Those
 // that have a pair for it go first, and then those that lead.
 fn round_up(claimants: [Claimant], count: Size, listed: Size) -> List<Size> {
+  require listed <= count <= claimants.size, listed <= claimants.count(each => each.is_listed)
   claim result.size == count
 
   // A seed's pairs depend on the order of ties, which is backward for the second kind.
