@@ -17,6 +17,22 @@ test "a class that can't fill both sides is excluded with its reason" {
   ]
 }
 
+test "labels and sources are compared exactly, and an empty source is one source" (seed: Int) {
+  items = [
+    Item { id: "0", label: "wren", source: "" },
+    Item { id: "1", label: "wren", source: "" },
+    Item { id: "2", label: "wren", source: "" },
+    Item { id: "3", label: "Wren", source: "monday" },
+    Item { id: "4", label: "Wren", source: "Monday" },
+    Item { id: "5", label: "owl", source: "" },
+    Item { id: "6", label: "owl", source: " " },
+  ]
+
+  drawn = draw(items, one_each(2), 4, Options { seed })
+  expect drawn.excluded == [Exclusion { label: "wren", reason: :one_source, items: 3, sources: 1 }]
+  expect drawn.usage.items.map(uses => uses.total()) == [0, 0, 0, 4, 4, 4, 4]
+}
+
 test "too few classes is an error that lists the excluded ones" {
   excluded: List<Exclusion> = [
     Exclusion { label: "owl", reason: :one_source, items: 2, sources: 1 },

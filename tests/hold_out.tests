@@ -116,6 +116,14 @@ test "a held-out set has all of a list or none of it, even at 0 percent" (seed: 
   expect hold_out(items, 1, 1, [1, 1], options) fails CannotHoldOut { .. }
 }
 
+test "a set's lists keep their order, and a label that's in one twice" (seed: Int) {
+  options = Options { seed, confusable: [["1", "0", "1"]] }
+  division = hold_out(unrelated_items([2; 3]), 1, 1, [2], options)
+  expect division.held_out[0].labels == ["0", "1"]
+  expect division.held_out[0].confusable == [["1", "0", "1"]]
+  expect division.rest.labels == ["2"] and division.rest.confusable == [[]]
+}
+
 test "a class that can't be used links nothing, and each set can be drawn from" (seed: Int) {
   items = items_of("wren:aabb robin:ccdd owl:bc")
   division = hold_out(items, 2, 2, [1], Options { seed, confusable: [["wren", "owl"]] })

@@ -1,7 +1,7 @@
 // Tests which groups `hold_out` splits, when whole ones can't make up the numbers.
 import random { Rng }
-import ../episodes { Division, Options, Positive, hold_out }
-import ./helpers { sets_of, sites }
+import ../episodes { Division, Options, Positive, SearchLimitReached, hold_out }
+import ./helpers { sets_of, sites, unrelated_items }
 
 fn class_counts(division: Division) -> List<Size> { sets_of(division).map(set => set.labels.size) }
 
@@ -137,6 +137,13 @@ test "if every site would lose classes, each set still splits just one" (seed: I
   expect split_sites(division, [10; 40], 3).size == 9 and division.excluded.size == 45
 }
 
+test "a split site with the sources for just one set loses its other classes" (seed: Int) {
+  division = hold_out(sites([4; 3], 2), 1, 1, [5], Options { seed })
+  expect class_counts(division) == [5, 4]
+  expect division.excluded.map(each => each.reason) == List.filled(3, :sources_taken)
+  expect division.left_out.map(each => each.reason) == List.filled(6, :class_excluded)
+}
+
 const fold_sites: List<Int> = List.filled_by(28, site => 20 + site)
 
 test "ten folds over 28 sites don't give up" {
@@ -154,4 +161,42 @@ test "nor do folds of the sizes around that" {
 
 test "folds that whole sites make up keep every item" {
   expect items_kept(hold_out(sites(fold_sites), 1, 1, List.filled(9, each(91, 99)))) == 18_760
+}
+
+test "a search that gives up names a class of the largest group" {
+  options = Options { seed: each(0..10), confusable: lists_of(fold_sites), search_limit: 100 }
+  expect hold_out(
+    unrelated_items([2; 938]),
+    1,
+    1,
+    List.filled(9, 93),
+    options,
+  ) fails SearchLimitReached { label: "891", search_limit: 100 }
+}
+
+// Callers keep a seed in place of its sets, so the next three tests' classes mustn't change.
+fn classes_by_set(division: Division) -> List<List<Int>> {
+  sets_of(division).map(set => set.labels.map(label => class_of(label)))
+}
+
+test "a seed gives the sets that it always has, from cutting a line of sites" {
+  division = hold_out(sites([4; 4], 6), 1, 1, [5, 6], Options { seed: 7 })
+  expect classes_by_set(division) == [[2, 12, 13, 14, 15], [0, 1, 3, 8, 9, 10], [4, 5, 6, 7, 11]]
+  expect sets_of(division).map(set => set.items.size) == [26, 24, 26]
+  expect division.excluded.is_empty() and division.left_out.size == 20
+}
+
+test "a seed gives the sets that it always has, when every cut excludes classes" {
+  division = hold_out(sites([4; 3], 2), 1, 1, [5], Options { seed: 7 })
+  expect classes_by_set(division)[0] == [2, 4, 5, 6, 7]
+  expect division.excluded.map(each => each.label) == ["0", "1", "3"]
+}
+
+test "a seed gives the sets that it always has, when lists make one set split two sites" {
+  options = Options { confusable: lists_of(List.filled(8, 3) + List.filled(6, 4)) }
+  division = hold_out(sites([12; 4], 6), 1, 1, [19], options)
+  expect classes_by_set(division)[0]
+    == [9, 10, 11, 24, 25, 26, 27, 28, 29, 30, 31, 32, 33, 34, 35, 44, 45, 46, 47]
+  expect class_counts(division) == [19, 29] and division.left_out.size == 62
+  expect sets_of(division).map(set => set.items.size) == [86, 140]
 }

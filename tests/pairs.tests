@@ -98,6 +98,27 @@ test "confusable classes make the differing pairs and the negatives" {
   expect draw_triplets(items, 10, options).usage.confusable_trials == [5, 5]
 }
 
+test "a list that's given twice counts twice, and a label that's twice in a list counts once" (
+  seed: Int,
+  avoid_repeats: Bool,
+) {
+  items = unrelated_items([4; 4])
+  options = Options {
+    seed,
+    confusable: [["0", "1"], ["1", "0", "0"], ["2", "3"]],
+    confusable_percent: 100,
+    avoid_repeats,
+  }
+
+  triplets = draw_triplets(items, 12, options).usage
+  expect triplets.classes.map(class => class.trials) == [8, 8, 4, 4]
+  expect triplets.confusable_trials == [8, 8, 4]
+
+  matching = draw_pairs(items, 12, 0, options).usage
+  expect matching.classes.map(class => class.trials) == [4, 4, 2, 2]
+  expect matching.confusable_trials == [0, 0, 0]
+}
+
 test "the confusable share of differing pairs and triplets is rounded up, and spread evenly" {
   (percent, expected) = each((0, 0), (1, 1), (25, 5), (33, 7), (100, 20))
   items = unrelated_items([2; 1_000])

@@ -87,6 +87,13 @@ test "an odd turn goes to the class that has a pair left" (seed: Int) {
   expect times_drawn(draw_pairs(unrelated_items([2, 2, 3]), 4, 0, avoiding(seed)).trials) == [1; 4]
 }
 
+test "a listed class with too few pairs has its share rounded down" (seed: Int) {
+  options = Options { ..avoiding(seed), confusable: [["0", "1", "2"], ["1", "3"]] }
+  drawn = draw_pairs(unrelated_items([2, 3, 3, 4, 4]), 9, 0, options)
+  expect drawn.usage.classes.map(class => class.trials) == [1, 2, 2, 2, 2]
+  expect times_drawn(drawn.trials) == [1; 9]
+}
+
 test "lists that ask for equal shares cause no repeat" {
   (confusable, confusable_percent): (List<List<Text>>, Int) = each(
     ([["0", "1"]], 0),

@@ -53,6 +53,13 @@ test "a seed gives the pairs that it always has, if there are no lists" {
   })
 }
 
+test "a seed gives the pairs that it always has, with lists and avoid_repeats" {
+  options = Options { seed: 7, confusable: [["0", "1", "2"], ["1", "3"]], avoid_repeats: true }
+  pairs = draw_pairs(unrelated_items([2, 3, 3, 4, 4]), 9, 3, options).trials
+  expect pairs.map(pair => pair.example) == [1, 5, 11, 9, 3, 4, 1, 2, 12, 14, 8, 7]
+  expect pairs.map(pair => pair.question) == [0, 6, 8, 10, 10, 3, 7, 4, 13, 15, 15, 5]
+}
+
 test "a seed gives the triplets and episodes that it always has, with a class in many lists" {
   many = unrelated_items([5; 101])
   confusable = List.filled_by(200, list => copy ["0", "{1 + list % 100}"][..])
