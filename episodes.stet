@@ -14,6 +14,8 @@ import ./core/catalog { Catalog, are_exclusions_of, has_reason }
 import ./core/collection { has_different_ids, has_every_label, has_shared_source, usable_classes }
 import ./core/confusable
 import ./core/division
+import ./core/failures
+import ./core/options
 import ./core/placement { Request }
 import ./core/repeats
 import ./core/sampler { Sampler }
@@ -24,8 +26,8 @@ import ./core/usage
 pub type Positive = catalog.Positive
 pub type Item = catalog.Item
 pub type Shape = trial.Shape
-pub type Percent = confusable.Percent
-pub type Options = sampler.Options
+pub type Percent = options.Percent
+pub type Options = options.Options
 
 pub type Episode = trial.Episode
 pub type Part = trial.Part
@@ -48,10 +50,10 @@ pub type Loss = division.Loss
 
 pub type DuplicateId = catalog.DuplicateId
 pub type UnknownLabel = confusable.UnknownLabel
-pub type TooFewClasses = sampler.TooFewClasses
-pub type SourcesClash = sampler.SourcesClash
-pub type SearchLimitReached = sampler.SearchLimitReached
-pub type CannotHoldOut = placement.CannotHoldOut
+pub type TooFewClasses = failures.TooFewClasses
+pub type SourcesClash = failures.SourcesClash
+pub type SearchLimitReached = failures.SearchLimitReached
+pub type CannotHoldOut = failures.CannotHoldOut
 
 pub data Drawn<Trial> { trials: List<Trial>, excluded: List<Exclusion>, usage: Usage }
 

@@ -3,8 +3,6 @@
 // Adding a class may mean moving sources between sets. That's NP-hard, so it's a backtracking
 // search with a limit, and within that limit it's exact. It starts from the sources as they stand,
 // and only looks at the classes that its moves leave short.
-import random { Rng }
-import ./catalog { Catalog, Positive }
 import ./demands { Demands }
 import ./sides { Budget, OutOfDeadEnds }
 

@@ -2,12 +2,11 @@
 import random { Rng }
 import ./catalog { Catalog }
 import ./collection { has_every_label, labels_in }
+import ./options { Percent }
 import ./rotation { Rotation }
 
 // How many of a list's classes `neediest_two` compares, so that a long list doesn't slow it down.
 const compared = 16
-
-pub type Percent = Int where 0 <= it <= 100
 
 // A list of easily confused classes has a label that no item has.
 pub data UnknownLabel { label: Text }

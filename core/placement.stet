@@ -5,9 +5,10 @@ import ./allotment { Allotment }
 import ./catalog { Catalog, Positive }
 import ./cutting
 import ./demands { Demands }
+import ./failures { SearchLimitReached }
 import ./links
+import ./options { Options }
 import ./packing
-import ./sampler { Options, SearchLimitReached }
 import ./selection { Growth }
 import ./shares
 import ./sides { Budget, OutOfDeadEnds }
@@ -29,15 +30,6 @@ pub data Request {
   counts: List<Size>,
   examples: Positive,
   questions: Positive,
-}
-
-// There are enough usable classes, but no choice of classes and sources gives these held-out sets.
-pub data CannotHoldOut { counts: List<Positive> }
-
-CannotHoldOut is Shown {
-  fn text(self) -> Text {
-    "no choice of classes and sources gives held-out sets of {@counts} classes"
-  }
 }
 
 // Returns none if there's certainly no way.

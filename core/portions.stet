@@ -3,7 +3,7 @@
 //
 // The lists' pairs go equally to each member of each list. The others lift the classes that have
 // least to one level, but a class can only fill one of a differing pair's two places.
-import ./confusable { Percent }
+import ./options { Percent }
 
 // A share, rounded down and rounded up.
 pub data Portion { least: Size, most: Size }

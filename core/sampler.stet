@@ -1,72 +1,17 @@
 // Chooses the classes for each trial, starting with those that have been used least.
 import random { Rng }
-import ./catalog { Catalog, Exclusion, Item, Positive, are_exclusions_of, has_reason, is_listed }
+import ./catalog { Catalog, Exclusion, Positive, are_exclusions_of, has_reason, is_listed }
 import ./collection { class_of, fills_both_sides, has_every_label, labels_in, usable_classes }
-import ./confusable { Confusable, Percent }
+import ./confusable { Confusable }
 import ./draft { Draft }
+import ./failures { SearchLimitReached, SourcesClash, TooFewClasses }
+import ./options { Options }
 import ./pairing
 import ./rotation { Rotation, Seesaw }
 import ./sides { Budget, Quota }
 import ./stock { Stock }
 import ./trial { Episode, Shape }
 import ./turns { Turns }
-
-pub data Options {
-  seed: Int = 0,
-
-  // Lists of labels that are easily confused, and the share of trials to build around one of them.
-  confusable: List<List<Text>> = [],
-  confusable_percent: Percent = 50,
-
-  // How many dead ends the search for one trial may meet, or each stage of `hold_out`. In a
-  // trial, only classes that share sources lead to any.
-  search_limit: Positive = 100_000,
-
-  // Whether `draw_pairs` repeats a matching pair only when it has to. The other calls ignore this.
-  avoid_repeats: Bool = false,
-}
-
-// Fewer classes can fill both sides than a trial needs, or than are to be held out.
-pub data TooFewClasses { needed: Int, usable: Size, excluded: List<Exclusion> }
-
-pub spec fn TooFewClasses.is_true_of(
-  self,
-  items: [Item],
-  classes: Int,
-  examples: Int,
-  questions: Int,
-) -> Bool {
-  @needed == classes
-    and @usable == usable_classes(items, examples, questions)
-    and are_exclusions_of(@excluded, items, examples, questions)
-    and not has_reason(@excluded, :sources_taken)
-}
-
-// There are enough usable classes, but every choice of them would put a source on both sides.
-pub data SourcesClash { needed: Int }
-
-// The search found no trial that has this class, though there may be one. From `hold_out`, the sets
-// weren't settled, and this class is in the largest group of linked ones.
-pub data SearchLimitReached { label: Text, search_limit: Int }
-
-TooFewClasses is Shown {
-  fn text(self) -> Text {
-    needs = "the request needs {@needed.with_noun("class", "classes")}"
-    "{needs}, but {@usable} can be used, with {@excluded.size} excluded"
-  }
-}
-
-SourcesClash is Shown {
-  fn text(self) -> Text {
-    "no {@needed} classes can share a trial and keep its sources apart"
-  }
-}
-
-SearchLimitReached is Shown {
-  fn text(self) -> Text {
-    "the search involving \"{@label}\" wasn't settled within a search_limit of {@search_limit}"
-  }
-}
 
 pub type Sampler {
   pub readonly catalog: Catalog,
