@@ -299,7 +299,7 @@ pub fn hold_out(
     fail TooFewClasses {
       needed: Int(min(needed, i128(Int.max_value()))),
       usable: usable.size,
-      excluded: index.exclusions(examples, questions, Set()),
+      excluded: index.exclusions(examples, questions),
     }
   }
 

@@ -307,11 +307,14 @@ pub fn Catalog.exclusions(
   self,
   examples: Positive,
   questions: Positive,
-  taken: Set<Size>,
+  taken: Set<Size> = Set(),
 ) -> List<Exclusion> {
   claim are_exclusions_of(result, @items, examples, questions)
   claim not has_reason(result, :fits_no_trial)
   claim if taken.is_empty() { not has_reason(result, :sources_taken) }
+  claim if taken.is_empty() {
+    result.size == @classes.size - usable_classes(@items, examples, questions)
+  }
 
   var excluded = List<Exclusion>()
   for id in 0..@classes.size {

@@ -1,7 +1,7 @@
 // Chooses the classes for each trial, starting with those that have been used least.
 import random { Rng }
 import ./catalog { Catalog, Exclusion, Positive, are_exclusions_of, has_reason, is_listed }
-import ./collection { class_of, fills_both_sides, has_every_label, labels_in, usable_classes }
+import ./collection { has_every_label, usable_classes }
 import ./confusable { Confusable }
 import ./draft { Draft }
 import ./failures { SearchLimitReached, SourcesClash, TooFewClasses }
@@ -56,32 +56,10 @@ pub fn Sampler.new(
       and result.questions == questions
   }
 
-  var rng = random.new(options.seed), excluded = List<Exclusion>(), stocks = List<Stock>()
-  var classes = Rotation.new(List.filled(catalog.classes.size, Size(1)), edit rng)
-  for id, class in catalog.classes {
-    spec done = labels_in(catalog.items)[..id]
-
-    invariant classes.size()
-      == catalog.classes.size
-        - id
-        + done.count(label => fills_both_sides(class_of(label, catalog.items), examples, questions))
-
-    invariant every label in done {
-      fills_both_sides(class_of(label, catalog.items), examples, questions)
-        or is_listed(label, excluded)
-    }
-
-    invariant every at, each in catalog.classes {
-      classes.is_active(at) != is_listed(each.label, excluded)
-    }
-
-    stocks.push(Stock.new(id, class, edit rng))
-    if catalog.exclusion_for(id, examples, questions) is some(exclusion) {
-      excluded.push(exclusion)
-      classes.retire(id)
-    }
-  }
-
+  var rng = random.new(options.seed)
+  excluded = catalog.exclusions(examples, questions)
+  classes = usable_rotation(catalog, excluded, edit rng)
+  stocks = List.filled_by(catalog.classes.size, id => Stock.new(id, catalog.classes[id], edit rng))
   confusable =
     Confusable.new(options.confusable, options.confusable_percent, catalog, classes, edit rng)
   sides = Seesaw.new(catalog.classes.size)
@@ -97,6 +75,25 @@ pub fn Sampler.new(
     search_limit: options.search_limit,
     rng,
   }
+}
+
+// A rotation of the classes that aren't excluded.
+fn usable_rotation(catalog: Catalog, excluded: [Exclusion], edit rng: Rng) -> Rotation {
+  claim result.size() == catalog.classes.size - excluded.size
+  claim every id, class in catalog.classes {
+    result.is_active(id) != is_listed(class.label, excluded)
+  }
+
+  var classes = Rotation.new(List.filled(catalog.classes.size, Size(1)), edit rng)
+  for done, exclusion in excluded {
+    invariant every id, class in catalog.classes {
+      classes.is_active(id) != is_listed(class.label, excluded[..done])
+    }
+
+    classes.retire(catalog.class_by_label[exclusion.label])
+  }
+
+  classes
 }
 
 // The number of classes that haven't been excluded.
