@@ -3,8 +3,8 @@
 // Adding a class may mean moving sources between sets. That's NP-hard, so it's a backtracking
 // search with a limit, and within that limit it's exact. It starts from the sources as they stand,
 // and only looks at the classes that its moves leave short.
+import ./budget { Budget, OutOfDeadEnds }
 import ./demands { Demands }
-import ./sides { Budget, OutOfDeadEnds }
 
 // How many classes a step of the search compares. It changes how soon a dead end is found, but
 // never the answer. Without it, moving a source that thousands of classes need would slow every

@@ -4,11 +4,11 @@
 // A group whose lists or sources don't allow the cut waits for the next set. If the line runs out,
 // other orders are tried, but not all of them, so this may miss a way that exists.
 import random { Rng }
+import ./budget { Budget, OutOfDeadEnds }
 import ./catalog { Positive }
 import ./demands { Demands }
 import ./packing
 import ./placement { Placement }
-import ./sides { Budget, OutOfDeadEnds }
 
 // How many orders are tried. README.md gives this number.
 const orders = 20

@@ -1,6 +1,7 @@
 // Builds one trial a class at a time, and decides how many items each source gives to which side.
+import ./budget { Budget }
 import ./rotation { Member }
-import ./sides { Budget, Demand, Quota, Side, Sides, Supply, divide }
+import ./sides { Demand, Quota, Side, Sides, Supply, divide }
 
 // A class that asks to join a trial. For each of its demand's supplies, `piles` says when those
 // items are due. The pile that's due soonest comes first.

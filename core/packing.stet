@@ -3,7 +3,7 @@
 // This is NP-hard, so it's a backtracking search with a limit. Pieces of one size are all alike to
 // it, so it only chooses how many of each size go into each total.
 import random { Rng }
-import ./sides { Budget }
+import ./budget { Budget }
 
 // How many pieces there are of each size.
 pub type Pieces = Map<Size, Int>

@@ -2,6 +2,7 @@
 // 0, and the rest comes after them.
 import random { Rng }
 import ./allotment { Allotment }
+import ./budget { Budget, OutOfDeadEnds }
 import ./catalog { Catalog, Positive }
 import ./cutting
 import ./demands { Demands }
@@ -11,7 +12,6 @@ import ./options { Options }
 import ./packing
 import ./selection { Growth }
 import ./shares
-import ./sides { Budget, OutOfDeadEnds }
 
 // The set of each class and each source in a catalog, if it has one.
 pub data Placement { sets: List<Size?>, owners: List<Size?> }

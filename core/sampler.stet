@@ -1,5 +1,6 @@
 // Chooses the classes for each trial, starting with those that have been used least.
 import random { Rng }
+import ./budget { Budget }
 import ./catalog { Catalog, Exclusion, Positive, are_exclusions_of, has_reason, is_listed }
 import ./collection { has_every_label, usable_classes }
 import ./confusable { Confusable }
@@ -8,7 +9,7 @@ import ./failures { SearchLimitReached, SourcesClash, TooFewClasses }
 import ./options { Options }
 import ./pairing
 import ./rotation { Rotation, Seesaw }
-import ./sides { Budget, Quota }
+import ./sides { Quota }
 import ./stock { Stock }
 import ./trial { Episode, Shape }
 import ./turns { Turns }
@@ -281,12 +282,7 @@ fn Sampler.try_choices(
 
     if next == candidates.size { candidates = @candidates(list, 2 * next) }
     request = @stocks[candidates[next]].request(quota, needed * quota.total())
-
-    allowance = min(budget.dead_ends, per_choice)
-    var attempt = Budget { dead_ends: allowance }
-    admission = draft.add(request, edit attempt)
-    budget.dead_ends -= allowance - attempt.dead_ends
-    match admission {
+    match budget.lend(per_choice, (edit own) => draft.add(request, edit own)) {
       :added => chosen.push(next)
       :clashes => {}
       :undecided => {

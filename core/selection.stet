@@ -3,8 +3,8 @@
 // It's a backtracking search over bundles of classes, and within its limit it's exact.
 import random { Rng }
 import ./allotment { Allotment }
+import ./budget { Budget }
 import ./packing { Pieces }
-import ./sides { Budget }
 
 // Which bundles a set tries first. The fewer sources it needs, the more are left for the other
 // sets, but the less evenly the classes are chosen.

@@ -2,6 +2,7 @@
 //
 // When classes share sources this is NP-hard, so it's a backtracking search with a limit. Within
 // that limit it's exact.
+import ./budget { Budget }
 import ./split
 
 pub type Side = example | question
@@ -65,52 +66,6 @@ pub fn Demand.can_be_met(self) -> Bool {
 
 pub type Verdict = divided(Sides) | impossible | undecided
 
-// The number of dead ends that a search may still meet.
-pub data Budget { dead_ends: Int } where dead_ends >= 0
-
-pub data OutOfDeadEnds {}
-
-// Counts one dead end, for a search that has nothing to return once they've run out.
-pub fn Budget.spend(edit self) {
-  if @dead_ends == 0 { fail OutOfDeadEnds {} }
-  @dead_ends -= 1
-}
-
-// Starts a search again and again, with twice as many dead ends each time, so that one bad early
-// choice can't use them all up. `attempt` is given the number of earlier attempts.
-pub fn Budget.restarting<T: Owned>(
-  edit self,
-  attempt: fn(Int, edit Budget) -> T fails OutOfDeadEnds,
-) -> T fails OutOfDeadEnds {
-  var earlier = 0, allowance = 50
-  loop {
-    var own = Budget { dead_ends: min(allowance, @dead_ends) }
-    @dead_ends -= own.dead_ends
-    answer = attempt(earlier, edit own) catch problem {
-      if @dead_ends == 0 { fail problem }
-      earlier += 1
-      allowance *= 2
-      continue
-    }
-
-    @dead_ends += own.dead_ends
-    return answer
-  }
-}
-
-// Gives a tenth of the dead ends to a search that there are other ways round. Returns none if that
-// finds nothing or runs out.
-pub fn Budget.sparingly<T: Owned>(
-  edit self,
-  attempt: fn(edit Budget) -> T? fails OutOfDeadEnds,
-) -> T? {
-  var own = Budget { dead_ends: @dead_ends.ceil_div(10) }
-  @dead_ends -= own.dead_ends
-  answer = attempt(edit own) catch _ { none }
-  @dead_ends += own.dead_ends
-  answer
-}
-
 // Looks for sides that meet every demand. Sources that aren't needed are left without one.
 pub fn divide(demands: [Demand], edit budget: Budget) -> Verdict {
   var search = Search { sides: Map(), choices: [] }
@@ -122,8 +77,7 @@ pub fn divide(demands: [Demand], edit budget: Budget) -> Verdict {
   var outlooks = demands.map(demand => demand.outlook(search.sides))
   loop {
     changed = if outlooks.find_where(outlook => outlook is :stuck) is some(stuck) {
-      if budget.dead_ends == 0 { return :undecided }
-      budget.dead_ends -= 1
+      budget.spend() catch _ { return :undecided }
       search.back_up(demands[stuck]) else return :impossible
     } else {
       (source, side) = tightest(outlooks) else return :divided(search.sides)

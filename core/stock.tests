@@ -1,7 +1,7 @@
 import random
+import ./budget { Budget }
 import ./catalog { Catalog, Item }
 import ./draft { Draft }
-import ./sides { Budget }
 
 // A class with sources of these sizes.
 fn stock_of(sizes: [Size], edit rng: Rng) -> Stock {
