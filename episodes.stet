@@ -14,6 +14,7 @@ import ./core/catalog { Catalog, are_exclusions_of, has_reason }
 import ./core/collection { has_different_ids, has_every_label, has_shared_source, usable_classes }
 import ./core/confusable
 import ./core/division
+import ./core/episode_search
 import ./core/failures
 import ./core/options
 import ./core/placement { Request }
@@ -113,7 +114,7 @@ pub fn draw(
       usable >= shape.classes and sampler.usable() >= shape.classes
     }
 
-    episode = sampler.episode(shape) catch problem {
+    episode = episode_search.next_episode(edit sampler, shape, options.search_limit) catch problem {
       if problem is not TooFewClasses(_) and not shape.could_clash(items) {
         panic("the search missed an episode")
       }

@@ -4,14 +4,14 @@ import ./budget { Budget }
 import ./catalog { Catalog, Exclusion, Positive, are_exclusions_of, has_reason, is_listed }
 import ./collection { has_every_label, usable_classes }
 import ./confusable { Confusable }
-import ./draft { Draft }
-import ./failures { SearchLimitReached, SourcesClash, TooFewClasses }
+import ./draft { Draft, Request }
+import ./failures { TooFewClasses }
 import ./options { Options }
 import ./pairing
 import ./rotation { Rotation, Seesaw }
 import ./sides { Quota }
 import ./stock { Stock }
-import ./trial { Episode, Shape }
+import ./trial { Episode }
 import ./turns { Turns }
 
 pub type Sampler {
@@ -19,12 +19,11 @@ pub type Sampler {
   pub readonly examples: ProofOnly<Positive>,
   pub readonly questions: ProofOnly<Positive>,
   pub readonly excluded: List<Exclusion>,
-  confusable: Confusable,
+  pub confusable: Confusable,
   stocks: List<Stock>,
   classes: Rotation,
   sides: Seesaw,  // Of the classes in each `contrast`.
-  search_limit: Positive,
-  rng: Rng,
+  pub rng: Rng,
 }
   claim are_exclusions_of(@excluded, @catalog.items, @examples, @questions)
   claim not has_reason(@excluded, :sources_taken)
@@ -73,7 +72,6 @@ pub fn Sampler.new(
     stocks,
     classes,
     sides,
-    search_limit: options.search_limit,
     rng,
   }
 }
@@ -99,39 +97,6 @@ fn usable_rotation(catalog: Catalog, excluded: [Exclusion], edit rng: Rng) -> Ro
 
 // The number of classes that haven't been excluded.
 pub fn Sampler.usable(self) -> Size { @classes.size() }
-
-// The shape's examples and questions have to be those that the sampler was made for.
-pub fn Sampler.episode(edit self, shape: Shape) -> Episode {
-  claim (fails TooFewClasses) == ((old self).usable() < shape.classes)
-  claim if fails TooFewClasses(few) {
-    few.needed == shape.classes
-      and few.usable == (old self).usable()
-      and few.excluded == old @excluded
-  }
-
-  claim if succeeds { @usable() >= shape.classes }
-
-  @need_classes(shape.classes)
-  quota = Quota { examples: shape.examples, questions: shape.questions }
-  var budget = Budget { dead_ends: @search_limit }
-  var list = if shape.classes >= 2 { @confusable.next_list() } else { none }
-  while @usable() >= shape.classes {
-    if @search(list, shape.classes, quota, edit budget) is some(draft) {
-      // Otherwise a class's place would show how much it had been used.
-      var episode = @deal(draft, list)
-      @rng.shuffle(edit episode.classes)
-      return episode
-    }
-
-    first = @candidates(list, 1)[0]
-    @excluded.push(@catalog.misfit(first, :fits_no_trial))
-    @classes.retire(first)
-    @confusable.retire(first)
-    if list is not none { list = @confusable.due_list() }
-  }
-
-  fail SourcesClash { needed: shape.classes }
-}
 
 // Draws `count` trials of one class, with one example and one question. The sampler has to have
 // been made for those.
@@ -229,7 +194,7 @@ pub fn Sampler.need_classes(self, needed: Int) {
 
 // The usable classes in the order in which they should be tried, as far as the first `count` at
 // least.
-fn Sampler.candidates(self, list: Size?, count: Size) -> List<Size> {
+pub fn Sampler.candidates(self, list: Size?, count: Size) -> List<Size> {
   var candidates = Set<Size>()
   if list is some(id) { candidates.extend(@confusable.first(id, count)) }
   if candidates.size == count { return candidates.keys() }
@@ -237,68 +202,13 @@ fn Sampler.candidates(self, list: Size?, count: Size) -> List<Size> {
   candidates.keys()
 }
 
-// Finds the earliest choice of `needed` candidates that includes the first one and can share a
-// trial. Returns none if there certainly isn't one.
-fn Sampler.search(self, list: Size?, needed: Size, quota: Quota, edit budget: Budget) -> Draft? {
-  // It doesn't give up while it may still meet a dead end.
-  claim if fails { budget.dead_ends == 0 }
-
-  // One hard choice of classes mustn't use up what would have found an easy one. So it only gets
-  // more once all the others have been tried.
-  var per_choice = @search_limit.ceil_div(100)
-  loop {
-    match @try_choices(list, needed, quota, per_choice, edit budget) {
-      :found(draft) => return draft
-      :impossible => return none
-      :undecided if budget.dead_ends > 0 => per_choice *= 10
-      :undecided => {
-        label = @catalog.classes[@candidates(list, 1)[0]].label
-        fail SearchLimitReached { label, search_limit: @search_limit }
-      }
-    }
-  }
+// What a class can give to a trial with `trial_size` items in all.
+pub fn Sampler.request(self, class: Size, quota: Quota, trial_size: Size) -> Request {
+  @stocks[class].request(quota, trial_size)
 }
 
-type Finding = found(Draft) | impossible | undecided
-
-// Goes through the choices once, and passes over any that takes more than `per_choice` dead ends.
-fn Sampler.try_choices(
-  self,
-  list: Size?,
-  needed: Size,
-  quota: Quota,
-  per_choice: Positive,
-  edit budget: Budget,
-) -> Finding {
-  var draft = Draft.new(), candidates = @candidates(list, needed)
-  var chosen = List<Size>(), next = 0, is_certain = true
-  while chosen.size < needed {
-    if @usable() - next < needed - chosen.size {
-      if chosen.size == 1 { break }
-      next = (chosen.pop() else panic("the first class always fits")) + 1
-      draft.remove_last()
-      continue
-    }
-
-    if next == candidates.size { candidates = @candidates(list, 2 * next) }
-    request = @stocks[candidates[next]].request(quota, needed * quota.total())
-    match budget.lend(per_choice, (edit own) => draft.add(request, edit own)) {
-      :added => chosen.push(next)
-      :clashes => {}
-      :undecided => {
-        is_certain = false
-        if budget.dead_ends == 0 { break }
-      }
-    }
-
-    next += 1
-  }
-
-  if chosen.size == needed { return :found(draft) }
-  if is_certain { :impossible } else { :undecided }
-}
-
-fn Sampler.deal(edit self, draft: Draft, list: Size?) -> Episode {
+// Deals the items of a trial, which was built around `list` if there is one, and notes their use.
+pub fn Sampler.deal(edit self, draft: Draft, list: Size?) -> Episode {
   if list is some(id) {
     @confusable.advance(id, draft.requests.map(request => request.class), edit @rng)
   }
@@ -310,4 +220,11 @@ fn Sampler.deal(edit self, draft: Draft, list: Size?) -> Episode {
   }
 
   episode
+}
+
+// For a usable class that turns out to fit no trial.
+pub fn Sampler.exclude(edit self, class: Size) {
+  @excluded.push(@catalog.misfit(class, :fits_no_trial))
+  @classes.retire(class)
+  @confusable.retire(class)
 }
