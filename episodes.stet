@@ -17,10 +17,10 @@ import ./core/division
 import ./core/episode_search
 import ./core/failures
 import ./core/options
+import ./core/pairs_and_triplets { differing_pairs, matching_pairs, triplets }
 import ./core/placement { Request }
 import ./core/repeats
 import ./core/sampler { Sampler }
-import ./core/sides { Quota }
 import ./core/trial
 import ./core/usage
 
@@ -170,22 +170,12 @@ pub fn draw_pairs(
   claim if fails TooFewClasses(few) { few.is_true_of(items, needed, 1, 1) }
 
   var sampler = Sampler.new(Catalog.of(items), 1, 1, options)
-
-  // Otherwise a matching pair could fail first, and say that one class would do.
-  if differing > 0 { sampler.need_classes(2) }
+  sampler.need_classes(if differing > 0 { 2 } else { min(matching, 1) })
 
   // Each kind has a run of its own, so that each goes round all the classes.
-  var episodes = if options.avoid_repeats {
-    sampler.varied_singles(matching)
-  } else {
-    sampler.singles(matching)
-  }
-
-  for _ in 0..differing {
-    episodes.push(sampler.contrast(Quota { examples: 0, questions: 1 }))
-  }
-
-  sampler.shuffle(edit episodes)
+  var episodes = matching_pairs(edit sampler, matching, options.avoid_repeats)
+  episodes.append(differing_pairs(edit sampler, differing))
+  sampler.rng.shuffle(edit episodes)
 
   trials =
     episodes.map(episode => trial.Pair.of(episode, items) else panic("a pair broke the rules"))
@@ -230,14 +220,13 @@ pub fn draw_triplets(items: [Item], count: Size, options: Options = Options {}) 
   claim if fails TooFewClasses(few) { few.is_true_of(items, 2, 1, 1) }
 
   var sampler = Sampler.new(Catalog.of(items), 1, 1, options)
-  var episodes = List<Episode>(), trials = List<Triplet>()
-  for _ in 0..count {
-    invariant trials.map(triplet => triplet.episode(items)) == episodes
+  if count > 0 { sampler.need_classes(2) }
 
-    episode = sampler.contrast(Quota { examples: 1, questions: 1 })
-    trials.push(trial.Triplet.of(episode, items) else panic("a triplet broke the rules"))
-    episodes.push(episode)
-  }
+  episodes = triplets(edit sampler, count)
+  trials = episodes.map(
+    episode => trial.Triplet.of(episode, items) else panic("a triplet broke the rules")
+  )
+  prove trials.map(triplet => triplet.episode(items)) == episodes
 
   record = usage.record(episodes, sampler.catalog, sampler.excluded, options.confusable)
   Drawn { trials, excluded: sampler.excluded, usage: record }

@@ -1,29 +1,26 @@
-// Chooses the classes for each trial, starting with those that have been used least.
+// Keeps track of a draw of any kind: which classes are usable, and which lists, classes and items
+// are due next.
 import random { Rng }
-import ./budget { Budget }
 import ./catalog { Catalog, Exclusion, Positive, are_exclusions_of, has_reason, is_listed }
 import ./collection { has_every_label, usable_classes }
 import ./confusable { Confusable }
 import ./draft { Draft, Request }
 import ./failures { TooFewClasses }
 import ./options { Options }
-import ./pairing
-import ./rotation { Rotation, Seesaw }
+import ./rotation { Rotation }
 import ./sides { Quota }
 import ./stock { Stock }
-import ./trial { Episode }
-import ./turns { Turns }
+import ./trial { Episode, Part }
 
 pub type Sampler {
   pub readonly catalog: Catalog,
   pub readonly examples: ProofOnly<Positive>,
   pub readonly questions: ProofOnly<Positive>,
   pub readonly excluded: List<Exclusion>,
+  pub readonly classes: Rotation,
   pub confusable: Confusable,
-  stocks: List<Stock>,
-  classes: Rotation,
-  sides: Seesaw,  // Of the classes in each `contrast`.
   pub rng: Rng,
+  stocks: List<Stock>,
 }
   claim are_exclusions_of(@excluded, @catalog.items, @examples, @questions)
   claim not has_reason(@excluded, :sources_taken)
@@ -62,17 +59,15 @@ pub fn Sampler.new(
   stocks = List.filled_by(catalog.classes.size, id => Stock.new(id, catalog.classes[id], edit rng))
   confusable =
     Confusable.new(options.confusable, options.confusable_percent, catalog, classes, edit rng)
-  sides = Seesaw.new(catalog.classes.size)
   Sampler {
     catalog,
     examples: proof_only(examples),
     questions: proof_only(questions),
     excluded,
-    confusable,
-    stocks,
     classes,
-    sides,
+    confusable,
     rng,
+    stocks,
   }
 }
 
@@ -98,94 +93,7 @@ fn usable_rotation(catalog: Catalog, excluded: [Exclusion], edit rng: Rng) -> Ro
 // The number of classes that haven't been excluded.
 pub fn Sampler.usable(self) -> Size { @classes.size() }
 
-// Draws `count` trials of one class, with one example and one question. The sampler has to have
-// been made for those.
-pub fn Sampler.singles(edit self, count: Size) -> List<Episode> {
-  claim succeeds == (count == 0 or @usable() >= 1)
-  claim if succeeds { result.size == count }
-  claim if fails TooFewClasses(few) {
-    few.needed == 1 and few.usable == @usable() and few.excluded == @excluded
-  }
-
-  claim @usable() == (old self).usable() and @excluded == old @excluded
-
-  @need_classes(min(count, 1))
-
-  var turns = Turns.new(@confusable, edit @rng), episodes = List<Episode>()
-  for _ in 0..count {
-    invariant @usable() == (old self).usable()
-
-    class = turns.next(@classes, edit @rng)
-    episodes.push(@deal_without_search([(class, Quota { examples: 1, questions: 1 })], none))
-  }
-
-  episodes
-}
-
-// Like `singles`, but a class gives all its pairs before it repeats one. The trials are in order of
-// class, and only contrasts with one item of each class may follow them.
-pub fn Sampler.varied_singles(edit self, count: Size) -> List<Episode> {
-  claim succeeds == (count == 0 or @usable() >= 1)
-  claim if succeeds { result.size == count }
-  claim if fails TooFewClasses(few) {
-    few.needed == 1 and few.usable == @usable() and few.excluded == @excluded
-  }
-
-  claim @usable() == (old self).usable() and @excluded == old @excluded
-
-  @need_classes(min(count, 1))
-
-  shares = Turns.new(@confusable, edit @rng).share_out(count, @classes, @catalog, edit @rng)
-  var episodes = List<Episode>()
-  for class, share in shares {
-    if share == 0 { continue }
-    parts = pairing.deal(@catalog.classes[class], share, edit @rng)
-    @stocks[class].count_uses(parts, edit @rng)
-    @classes.advance(class, share, edit @rng)
-    for part in take parts { episodes.push(Episode { classes: [part] }) }
-  }
-
-  episodes
-}
-
-// Draws two classes. The first fills `quota`, which has one question and at most one example, and
-// the second gives one example. The sampler has to have been made for one example and one question.
-pub fn Sampler.contrast(edit self, quota: Quota) -> Episode {
-  claim succeeds == (@usable() >= 2)
-  claim @usable() == (old self).usable() and @excluded == old @excluded
-
-  @need_classes(2)
-  list = @confusable.next_list()
-
-  // Differing pairs have to keep close to the classes' shares, since the matching ones do.
-  is_pair = quota.examples == 0
-  candidates = if list is some(id) and is_pair {
-    @confusable.neediest_two(id)
-  } else {
-    @candidates(list, 2)
-  }
-
-  // Each class has to be on both sides about equally, however many trials it's in, or it would give
-  // the answer away.
-  (asked, other) = @sides.order(candidates[0], candidates[1], edit @rng)
-  @deal_without_search([(asked, quota), (other, Quota { examples: 1, questions: 0 })], list)
-}
-
-pub fn Sampler.shuffle(edit self, edit episodes: [Episode]) { @rng.shuffle(edit episodes) }
-
-// For a trial whose only question is from its first class, so that no classes can clash.
-fn Sampler.deal_without_search(edit self, quotas: [(Size, Quota)], list: Size?) -> Episode {
-  trial_size = quotas.sum(((_, quota)) => quota.total())
-  var draft = Draft.new(), budget = Budget { dead_ends: 0 }
-  for (class, quota) in quotas {
-    if draft.add(@stocks[class].request(quota, trial_size), edit budget) is not :added {
-      panic("a usable class has two sources, and only one can have given the question")
-    }
-  }
-
-  @deal(draft, list)
-}
-
+// Fails unless this many are usable.
 pub fn Sampler.need_classes(self, needed: Int) {
   if @usable() < needed {
     fail TooFewClasses { needed, usable: @usable(), excluded: @excluded }
@@ -220,6 +128,13 @@ pub fn Sampler.deal(edit self, draft: Draft, list: Size?) -> Episode {
   }
 
   episode
+}
+
+// Notes the use of a class in trials that were dealt some other way. This has to come before any
+// `deal`, and those may then only take one item of each class.
+pub fn Sampler.count_uses(edit self, class: Size, parts: [Part]) {
+  @stocks[class].count_uses(parts, edit @rng)
+  @classes.advance(class, parts.size, edit @rng)
 }
 
 // For a usable class that turns out to fit no trial.
