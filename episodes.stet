@@ -13,7 +13,6 @@ import ./core/audit
 import ./core/catalog { Catalog, are_exclusions_of, has_reason }
 import ./core/collection { has_different_ids, has_every_label, has_shared_source, usable_classes }
 import ./core/confusable
-import ./core/division
 import ./core/episode_search
 import ./core/failures
 import ./core/options
@@ -21,6 +20,7 @@ import ./core/pairs_and_triplets { differing_pairs, matching_pairs, triplets }
 import ./core/placement { Request }
 import ./core/repeats
 import ./core/sampler { Sampler }
+import ./core/subsets
 import ./core/trial
 import ./core/usage
 
@@ -43,11 +43,11 @@ pub type SourceUsage = usage.SourceUsage
 pub type Uses = usage.Uses
 pub type Spread = usage.Spread
 
-pub type Division = division.Division
-pub type Subset = division.Subset
-pub type SetName = division.SetName
-pub type LeftOut = division.LeftOut
-pub type Loss = division.Loss
+pub type Division = subsets.Division
+pub type Subset = subsets.Subset
+pub type SetName = subsets.SetName
+pub type LeftOut = subsets.LeftOut
+pub type Loss = subsets.Loss
 
 pub type DuplicateId = catalog.DuplicateId
 pub type UnknownLabel = confusable.UnknownLabel
@@ -297,7 +297,7 @@ pub fn hold_out(
   placed = placement.place(request, index, options) else fail CannotHoldOut { counts }
   excluded =
     index.exclusions(examples, questions, Set.of(usable.filter(id => placed.sets[id] is none)))
-  (all_sets, left_out) = division.assemble(placed, counts.size, items, options.confusable, index)
+  (all_sets, left_out) = subsets.assemble(placed, counts.size, items, options.confusable, index)
 
   var sets = all_sets
   is_right = sets.size == counts.size + 1

@@ -4,7 +4,7 @@
 // search with a limit, and within that limit it's exact. It starts from the sources as they stand,
 // and only looks at the classes that its moves leave short.
 import ./budget { Budget, OutOfDeadEnds }
-import ./demands { Demands }
+import ./needs { Needs }
 
 // How many classes a step of the search compares. It changes how soon a dead end is found, but
 // never the answer. Without it, moving a source that thousands of classes need would slow every
@@ -12,7 +12,7 @@ import ./demands { Demands }
 const attention = 64
 
 pub type Allotment {
-  pub readonly demands: Demands,
+  pub readonly needs: Needs,
   pub readonly sets: List<Size?>,    // For each class.
   pub readonly owners: List<Size?>,  // For each source.
 
@@ -28,13 +28,13 @@ pub type Allotment {
 // positions of the earlier choices that are to blame.
 data Choice { source: Size, set: Size, is_given: Bool, owner_before: Size?, culprits: Set<Size>? }
 
-pub fn Allotment.new(take demands: Demands) -> Allotment {
+pub fn Allotment.new(take needs: Needs) -> Allotment {
   Allotment {
-    sets: List.filled(demands.classes.size, none),
-    owners: List.filled(demands.users.size, none),
-    spare: List.filled(demands.classes.size, 0),
-    choices_by_source: List.filled(demands.users.size, []),
-    demands,
+    sets: List.filled(needs.classes.size, none),
+    owners: List.filled(needs.users.size, none),
+    spare: List.filled(needs.classes.size, 0),
+    choices_by_source: List.filled(needs.users.size, []),
+    needs,
   }
 }
 
@@ -43,20 +43,20 @@ pub fn Allotment.size(self) -> Size { @sets.count(set => set is not none) }
 
 // Whether a class could join a set with no source moving.
 fn Allotment.suits(self, class: Size, set: Size) -> Bool {
-  @demands.is_met(class, source => @owners[source] == set)
+  @needs.is_met(class, source => @owners[source] == set)
 }
 
 // Roughly how many more items a class would need in a set. It's 0 only if the set suits it.
 pub fn Allotment.lack(self, class: Size, set: Size) -> Int {
   if @suits(class, set) { return 0 }
-  max(1, -@demands.spare(class, source => @owners[source] == set))
+  max(1, -@needs.spare(class, source => @owners[source] == set))
 }
 
 // Puts a class in a set. If no sharing out of the sources allows that, it changes nothing and
 // returns false. If the dead ends run out, the allotment is of no more use.
 pub fn Allotment.add(edit self, class: Size, set: Size, edit budget: Budget) -> Bool {
   @sets[class] = set
-  @spare[class] = @demands.spare(class, source => @owners[source] == set)
+  @spare[class] = @needs.spare(class, source => @owners[source] == set)
 
   // Looking through all its rivals takes longer than most repairs, so that waits for a dead end.
   var nothing = Budget { dead_ends: 0 }
@@ -101,23 +101,23 @@ pub fn Allotment.release_spare(edit self, sources: [Size]) {
 fn Allotment.set_of(self, class: Size) -> Size { @sets[class] else panic("the class is in a set") }
 
 fn Allotment.is_short(self, class: Size) -> Bool {
-  not (@demands.is_surely_met(class, @spare[class]) else @suits(class, @set_of(class)))
+  not (@needs.is_surely_met(class, @spare[class]) else @suits(class, @set_of(class)))
 }
 
 // The classes that couldn't fill both sides without this source, in the set that has it.
 fn Allotment.dependents(self, source: Size) -> List<Size> {
   owner = @owners[source] else return []
-  @demands.users[source].filter_map(user => {
+  @needs.users[source].filter_map(user => {
     if @sets[user.class] != owner { return none }
-    can_spare = @demands.is_surely_met(user.class, @spare[user.class] - user.size)
-      else @demands.is_met(user.class, other => other != source and @owners[other] == owner)
+    can_spare = @needs.is_surely_met(user.class, @spare[user.class] - user.size)
+      else @needs.is_met(user.class, other => other != source and @owners[other] == owner)
     if can_spare { none } else { some(user.class) }
   })
 }
 
 fn Allotment.move(edit self, source: Size, owner: Size?) {
   before = replace(edit @owners[source], owner)
-  for user in @demands.users[source] {
+  for user in @needs.users[source] {
     set = @sets[user.class] else continue
     if before == set { @spare[user.class] -= user.size }
     if owner == set { @spare[user.class] += user.size }
@@ -143,7 +143,7 @@ fn Allotment.repair(edit self, newcomer: Size, edit budget: Budget) -> Bool {
     }
 
     source = @best_source(class)
-    is_forced = not @demands.is_met(class, other => other != source and @is_open(class, other))
+    is_forced = not @needs.is_met(class, other => other != source and @is_open(class, other))
     culprits = if is_forced { some(@bars([class])) } else { none }
     victims.push(@dependents(source))
     @choose(Choice {
@@ -161,7 +161,7 @@ fn Allotment.repair(edit self, newcomer: Size, edit budget: Budget) -> Bool {
 
 // The classes in any set that share a source with this one.
 fn Allotment.rivals(self, class: Size) -> List<Size> {
-  users = @demands.classes[class].shared.flat_map(stake => @demands.users[stake.source])
+  users = @needs.classes[class].shared.flat_map(stake => @needs.users[stake.source])
   Set.of(users.map(user => user.class).filter(other => @sets[other] is not none)).keys()
 }
 
@@ -181,18 +181,18 @@ fn Allotment.is_open(self, class: Size, source: Size) -> Bool {
 // The choices that keep these classes from any of their sources.
 fn Allotment.bars(self, classes: [Size]) -> Set<Size> {
   Set.of(classes.flat_map(class => {
-    @demands.classes[class].shared.filter_map(stake => @bar(stake.source, @set_of(class)))
+    @needs.classes[class].shared.filter_map(stake => @bar(stake.source, @set_of(class)))
   }))
 }
 
 fn Allotment.is_stuck(self, class: Size) -> Bool {
-  not @demands.is_met(class, source => @is_open(class, source))
+  not @needs.is_met(class, source => @is_open(class, source))
 }
 
 // If a class is stuck, alone or in a crowd with some of `others`, returns the choices to blame.
 fn Allotment.blame(self, class: Size, others: [Size]) -> Set<Size>? {
   if @is_stuck(class) { return @bars([class]) }
-  @bars(try @demands.crowd(class, others, @sets, (each, source) => @is_open(each, source)))
+  @bars(try @needs.crowd(class, others, @sets, (each, source) => @is_open(each, source)))
 }
 
 // Of the latest classes that are still short, the one with the least room. It chooses first, so
@@ -208,7 +208,7 @@ fn Allotment.tightest(self, victims: [List<Size>]) -> Size? {
   }
 
   short.keys().min_by(class => {
-    if @is_stuck(class) { -1 } else { @demands.spare(class, source => @is_open(class, source)) }
+    if @is_stuck(class) { -1 } else { @needs.spare(class, source => @is_open(class, source)) }
   })
 }
 
@@ -216,7 +216,7 @@ fn Allotment.tightest(self, victims: [List<Size>]) -> Size? {
 fn Allotment.best_source(self, class: Size) -> Size {
   set = @set_of(class)
   var best: (Size, Size)? = none
-  for stake in @demands.classes[class].shared {
+  for stake in @needs.classes[class].shared {
     if @owners[stake.source] == set or not @is_open(class, stake.source) { continue }
     harm = @dependents(stake.source).size
     if harm == 0 { return stake.source }

@@ -1,13 +1,13 @@
 import random { Rng }
+import ./both_sides
 import ./catalog { Catalog, Item, Positive }
-import ./split
 import ../tests/helpers { items_from, items_of }
 
 // Every class has to be usable.
 fn allotment_of(catalog: Catalog, examples: Positive, questions: Positive) -> Allotment {
   var rng = random.new(1)
   usable = List.filled_by(catalog.classes.size, class => Size(class))
-  Allotment.new(Demands.new(catalog, usable, examples, questions, edit rng))
+  Allotment.new(Needs.new(catalog, usable, examples, questions, edit rng))
 }
 
 // Whether each class that's in a set fills two examples and two questions from these sources.
@@ -15,7 +15,7 @@ fn fills_all(catalog: Catalog, sets: [Size?], has_source: fn(Size, Size) -> Bool
   for class, placed in sets {
     set = placed else continue
     piles = catalog.classes[class].piles.filter(pile => has_source(set, pile.source))
-    if not split.can_fill(piles.map(pile => pile.items.size), 2, 2) { return false }
+    if not both_sides.can_fill(piles.map(pile => pile.items.size), 2, 2) { return false }
   }
 
   true
@@ -60,7 +60,7 @@ test "a class is added exactly when some sharing out of the sources allows it" {
       expect allotment.sets == if is_possible { sets } else { before.sets }
       expect is_possible or allotment.owners == before.owners
       expect fills_all(catalog, allotment.sets, (owner, source) => {
-        allotment.owners[source] == owner or allotment.demands.users[source].size <= 1
+        allotment.owners[source] == owner or allotment.needs.users[source].size <= 1
       })
 
       outcomes.increment(is_possible)

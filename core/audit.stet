@@ -2,7 +2,7 @@
 // read only the caller's own items, so they don't depend on how the sets were found.
 import ./catalog { Catalog, Exclusion, Item, Positive, is_listed }
 import ./collection { class_of, fills_both_sides }
-import ./division { LeftOut, Subset, position_of }
+import ./subsets { LeftOut, Subset, position_of }
 
 pub fn check_sizes(sets: [Subset], counts: [Positive]) -> Bool {
   claim if result {

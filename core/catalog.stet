@@ -1,8 +1,8 @@
 // Groups the caller's items by class and source, and says which classes can't be used.
+import ./both_sides
 import ./collection {
   class_of, fills_both_sides, labels_in, source_sizes, sources_in, usable_classes,
 }
-import ./split
 
 pub type Positive = Int where it >= 1
 
@@ -184,14 +184,14 @@ pub table Reason      | explanation: Str {
 
 // Says why a class can't be used, or returns none if it can.
 pub fn reason_to_exclude(sizes: [Size], examples: Positive, questions: Positive) -> Reason? {
-  claim (result is none) == split.can_be_divided(sizes, examples, questions)
+  claim (result is none) == both_sides.can_be_divided(sizes, examples, questions)
   claim (result == :too_few_items) == (sizes.sum() < examples + questions)
   claim (result == :one_source) == (sizes.sum() >= examples + questions and sizes.size == 1)
 
-  proof split.needs_enough(sizes, examples, questions)
+  proof both_sides.needs_enough(sizes, examples, questions)
   total = sizes.sum(size => Int(size))
   if examples > total or questions > total - examples { return :too_few_items }
-  if split.can_fill(sizes, examples, questions) { return none }
+  if both_sides.can_fill(sizes, examples, questions) { return none }
   if sizes.size == 1 { :one_source } else { :sources_dont_divide }
 }
 
@@ -280,7 +280,7 @@ pub fn Catalog.misfit(self, id: Size, reason: Reason) -> Exclusion {
       }
     }
   } by {
-    split.needs_enough(source_sizes(class_of(result.label, @items)), examples, questions)
+    both_sides.needs_enough(source_sizes(class_of(result.label, @items)), examples, questions)
   }
 
   proof counts_class(self, id)

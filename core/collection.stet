@@ -1,7 +1,7 @@
 // The words in which claims describe the caller's items. They never run, and use nothing that the
 // package works out, so a slip in its index can't change what a claim means.
+import ./both_sides
 import ./catalog { Item }
-import ./split
 
 // The different names, in the order in which they first appear.
 pub spec fn distinct(names: [Text]) -> [Text] {
@@ -29,7 +29,7 @@ pub spec fn source_sizes(items: [Item]) -> [Int] {
 
 // Whether some division of a class's sources gives both sides enough items.
 pub spec fn fills_both_sides(class: [Item], examples: Int, questions: Int) -> Bool {
-  split.can_be_divided(source_sizes(class), examples, questions)
+  both_sides.can_be_divided(source_sizes(class), examples, questions)
 }
 
 pub spec fn usable_classes(items: [Item], examples: Int, questions: Int) -> Int {
@@ -72,7 +72,7 @@ proof fn divides_sources(
   require class.count(item => sources.has(item.source) and not shown.has(item.source)) >= questions
 
   sizes = sources.map(source => class.count(item => item.source == source))
-  claim split.can_be_divided(sizes, examples, questions)
+  claim both_sides.can_be_divided(sizes, examples, questions)
 
   if sources.last() is some(last) {
     rest = sources[..sources.size - 1]

@@ -6,7 +6,7 @@
 import random { Rng }
 import ./budget { Budget, OutOfDeadEnds }
 import ./catalog { Positive }
-import ./demands { Demands }
+import ./needs { Needs }
 import ./packing
 import ./placement { Placement }
 
@@ -20,7 +20,7 @@ data Group { classes: List<Size>, bundles: List<List<Size>>, reach: Size }
 type Line {
   groups: List<Group>,
   counts: List<Size>,
-  demands: read Demands,
+  needs: read Needs,
   may_exclude: Bool,
   rng: Rng,
 }
@@ -30,14 +30,14 @@ pub fn cut(
   groups: [List<Size>],
   bundles: [List<Size>],
   counts: [Size],
-  demands: Demands,
+  needs: Needs,
   search_limit: Positive,
   take rng: Rng,
 ) -> Placement? {
   var line = Line {
     groups: gather(groups, bundles, counts.size),
     counts,
-    demands,
+    needs,
     may_exclude: true,
     rng,
   }
@@ -105,8 +105,8 @@ fn Line.has_enough(self) -> Bool {
 // Fills the sets from the groups in their present order.
 fn Line.fill(edit self, edit budget: Budget) -> Placement? {
   var placed = Placement {
-    sets: List.filled(@demands.classes.size, none),
-    owners: List.filled(@demands.users.size, none),
+    sets: List.filled(@needs.classes.size, none),
+    owners: List.filled(@needs.users.size, none),
   }
 
   var lacks = copy @counts, waiting = List.filled_by(@groups.size, at => Size(at)).reversed()
@@ -180,10 +180,10 @@ fn Line.try_cut(edit self, at: Size, counts: [Size], edit budget: Budget) -> Cut
   pieces = packing.pieces_of(group.bundles.map(bundle => bundle.size))
   _ = try budget.sparingly((edit own) => packing.pack(pieces, counts, edit own, edit @rng))
 
-  (demands, sources) = @demands.of_group(group.classes)
+  (needs, sources) = @needs.of_group(group.classes)
   found = budget.sparingly((edit own) => {
-    if demands.cannot_be_met([group.bundles.flat_map(bundle => bundle)], counts) { return none }
-    placement.search(group.bundles, counts, demands, edit own, edit @rng)
+    if needs.cannot_be_met([group.bundles.flat_map(bundle => bundle)], counts) { return none }
+    placement.search(group.bundles, counts, needs, edit own, edit @rng)
   })
 
   if found is some(placed) and (@may_exclude or placed.size() == group.classes.size) {

@@ -5,13 +5,13 @@ import ./allotment { Allotment }
 import ./budget { Budget, OutOfDeadEnds }
 import ./catalog { Catalog, Positive }
 import ./cutting
-import ./demands { Demands }
 import ./failures { SearchLimitReached }
 import ./links
+import ./needs { Needs }
 import ./options { Options }
 import ./packing
 import ./selection { Growth }
-import ./shares
+import ./spare_sources
 
 // The set of each class and each source in a catalog, if it has one.
 pub data Placement { sets: List<Size?>, owners: List<Size?> }
@@ -50,7 +50,7 @@ pub fn place(request: Request, catalog: Catalog, options: Options) -> Placement?
 
   var placement = try found
   set_count = request.counts.size + 1
-  shares.share_out(edit placement.owners, placement.sets, set_count, catalog, edit rng)
+  spare_sources.hand_out(edit placement.owners, placement.sets, set_count, catalog, edit rng)
   placement
 }
 
@@ -91,19 +91,19 @@ fn split_groups(
   edit rng: Rng,
 ) -> Placement? {
   Request { usable, lists, counts, examples, questions } = request
-  demands = Demands.new(catalog, usable, examples, questions, edit rng)
-  if demands.cannot_be_met(groups, counts) { return none }
+  needs = Needs.new(catalog, usable, examples, questions, edit rng)
+  if needs.cannot_be_met(groups, counts) { return none }
 
   // With only one group to split, there's no choosing among them.
   bundles = links.bundles(usable, lists)
   has_choice = groups.count(group => group.size > 1) > 1
-  if has_choice and cutting.cut(groups, bundles, counts, demands, search_limit, rng) is some(cut) {
+  if has_choice and cutting.cut(groups, bundles, counts, needs, search_limit, rng) is some(cut) {
     return cut
   }
 
   var budget = Budget { dead_ends: search_limit }
-  found = try search(bundles, counts, demands, edit budget, edit rng)
-  with_fewer_splits(found, groups, request, demands, edit budget, edit rng) else found
+  found = try search(bundles, counts, needs, edit budget, edit rng)
+  with_fewer_splits(found, groups, request, needs, edit budget, edit rng) else found
 }
 
 // Searches again with only some of the groups that `found` split, first as many as there are
@@ -112,7 +112,7 @@ fn with_fewer_splits(
   found: Placement,
   groups: [List<Size>],
   request: Request,
-  demands: Demands,
+  needs: Needs,
   edit budget: Budget,
   edit rng: Rng,
 ) -> Placement? {
@@ -125,7 +125,7 @@ fn with_fewer_splits(
     together.extend(request.lists)
     bundles = links.bundles(request.usable, together)
     other =
-      budget.sparingly((edit own) => search(bundles, request.counts, demands, edit own, edit rng))
+      budget.sparingly((edit own) => search(bundles, request.counts, needs, edit own, edit rng))
     if other is some(fewer) and fewer.size() >= found.size() { return other }
     allowed *= 2
   }
@@ -137,7 +137,7 @@ fn with_fewer_splits(
 pub fn search(
   take bundles: List<List<Size>>,
   counts: [Size],
-  demands: Demands,
+  needs: Needs,
   edit budget: Budget,
   edit rng: Rng,
 ) -> Placement? {
@@ -146,20 +146,20 @@ pub fn search(
     rng.shuffle(edit bundles)
     if earlier > 0 {
       growth: Growth = if earlier % 2 == 1 { :compact } else { :clustered }
-      return allot(bundles, counts, growth, demands, edit own, edit rng)
+      return allot(bundles, counts, growth, needs, edit own, edit rng)
     }
 
     // The seed's own order stands, unless it's hard to settle or compact sets lose fewer classes.
-    plain = try allot(bundles, counts, :in_order, demands, edit own, edit rng)
+    plain = try allot(bundles, counts, :in_order, needs, edit own, edit rng)
     if plain.size() == classes { return some(plain) }
-    other = allot(bundles, counts, :compact, demands, edit own, edit rng) catch OutOfDeadEnds(_) {
+    other = allot(bundles, counts, :compact, needs, edit own, edit rng) catch OutOfDeadEnds(_) {
       none
     }
 
     if other is some(compact) and compact.size() > plain.size() { other } else { some(plain) }
   })
 
-  var sources = List.filled_by(demands.users.size, source => Size(source))
+  var sources = List.filled_by(needs.users.size, source => Size(source))
   rng.shuffle(edit sources)
   allotment.release_spare(sources)
   Placement { sets: allotment.sets, owners: allotment.owners }
@@ -170,11 +170,11 @@ fn allot(
   bundles: [List<Size>],
   counts: [Size],
   growth: Growth,
-  demands: Demands,
+  needs: Needs,
   edit budget: Budget,
   edit rng: Rng,
 ) -> Allotment? {
-  var allotment = Allotment.new(demands)
+  var allotment = Allotment.new(needs)
   if not selection.select(bundles, counts, growth, edit allotment, edit budget, edit rng) {
     return none
   }
@@ -186,7 +186,7 @@ fn allot(
   lacks = List.filled_by(allotment.sets.size, class => allotment.lack(class, rest))
   var refused = Set<Size>()
   for class in waiting.sorted_by(class => lacks[class]) {
-    kind = demands.kinds[class]
+    kind = needs.kinds[class]
     if not refused.has(kind) and not allotment.add(class, rest, edit budget) { refused.add(kind) }
   }
 

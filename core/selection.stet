@@ -27,7 +27,7 @@ pub fn select(
   plan = packing.pack(pieces, counts, edit budget, edit rng) else return false
   var kind_by_classes = Map<List<Size>, Size>()
   kinds = bundles.map(bundle => {
-    classes = bundle.map(class => allotment.demands.kinds[class]).sorted()
+    classes = bundle.map(class => allotment.needs.kinds[class]).sorted()
     kind_by_classes.get_or_insert(classes, kind_by_classes.size)
   })
 
@@ -116,9 +116,9 @@ fn Selection.is_open(self, bundle: Size, set: Size) -> Bool {
 // Notes the bundles that have any of the sources that a pick has brought to its set.
 fn Selection.look_around(edit self, pick: Size, set: Size, growth: Growth, allotment: Allotment) {
   var bundles = Set<Size>()
-  for stake in @bundles[pick].flat_map(class => allotment.demands.classes[class].shared) {
+  for stake in @bundles[pick].flat_map(class => allotment.needs.classes[class].shared) {
     if allotment.owners[stake.source] != set or not @seen.add((set, stake.source)) { continue }
-    for user in allotment.demands.users[stake.source] { bundles.add(@bundle_of[user.class]) }
+    for user in allotment.needs.users[stake.source] { bundles.add(@bundle_of[user.class]) }
   }
 
   for bundle in bundles {

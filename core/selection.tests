@@ -1,5 +1,5 @@
 import ./catalog { Catalog }
-import ./demands { Demands }
+import ./needs { Needs }
 import ../tests/helpers { items_of, source_counts_of }
 
 // Each class's set, or "-", with one example and one question.
@@ -15,7 +15,7 @@ fn selected(
 
   var rng = random.new(1), budget = Budget { dead_ends: 100 }
   usable = bundles.flat_map(bundle => bundle)
-  var allotment = Allotment.new(Demands.new(Catalog.of(items_of(classes)), usable, 1, 1, edit rng))
+  var allotment = Allotment.new(Needs.new(Catalog.of(items_of(classes)), usable, 1, 1, edit rng))
   if not select(bundles, counts, growth, edit allotment, edit budget, edit rng) { return none }
   allotment.sets.map(placed => if placed is some(set) { "{set}" } else { "-" }).join("")
 }

@@ -2,8 +2,8 @@
 //
 // When classes share sources this is NP-hard, so it's a backtracking search with a limit. Within
 // that limit it's exact.
+import ./both_sides
 import ./budget { Budget }
-import ./split
 
 pub type Side = example | question
 
@@ -61,7 +61,7 @@ pub fn Demand.after(self, sides: Sides) -> Demand {
 }
 
 pub fn Demand.can_be_met(self) -> Bool {
-  split.can_fill(@supplies.map(supply => supply.size), @quota.examples, @quota.questions)
+  both_sides.can_fill(@supplies.map(supply => supply.size), @quota.examples, @quota.questions)
 }
 
 pub type Verdict = divided(Sides) | impossible | undecided
@@ -106,7 +106,7 @@ fn Demand.outlook(self, sides: Sides) -> Outlook {
   better = lack.better_side(next.size, next.leaning)
   for side in [better, better.opposite()] {
     left = lack.after(side, next.size)
-    if split.can_fill(rest, left.examples, left.questions) {
+    if both_sides.can_fill(rest, left.examples, left.questions) {
       return :open(Opening { source: next.source, side, free_sources: free.size })
     }
   }

@@ -1,4 +1,4 @@
-// What a division into sets is, and how one is put together from a placement.
+// The sets that `hold_out` returns, and how they're put together from a placement.
 import ./catalog { Catalog, Exclusion, Item }
 import ./placement { Placement }
 

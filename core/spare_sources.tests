@@ -1,7 +1,7 @@
 import ../tests/helpers { items_of, source_counts_of }
 
 // Each source's set, or "-".
-fn shared_out(classes: Str, sets: [Size?], needed: [(Size, Size)]) -> List<Text> {
+fn handed_out(classes: Str, sets: [Size?], needed: [(Size, Size)]) -> List<Text> {
   require source_counts_of(classes).size == sets.size
   require needed.all(
     ((source, _)) => source < Set.of(items_of(classes).map(item => item.source)).size
@@ -10,24 +10,24 @@ fn shared_out(classes: Str, sets: [Size?], needed: [(Size, Size)]) -> List<Text>
   catalog = Catalog.of(items_of(classes))
   var owners = List<Size?>.filled(catalog.sources.size, none), rng = random.new(1)
   for (source, set) in needed { owners[source] = set }
-  share_out(edit owners, sets, 2, catalog, edit rng)
+  hand_out(edit owners, sets, 2, catalog, edit rng)
   owners.map(owner => if owner is some(set) { "{set}" } else { "-" })
 }
 
 test "a source only goes to a set whose classes have it" {
-  expect shared_out("a:pq b:rs c:st", [0, 1, none], []).join("") == "0011-"
+  expect handed_out("a:pq b:rs c:st", [0, 1, none], []).join("") == "0011-"
 }
 
 test "the sets get sources in proportion to their classes" {
-  owners = shared_out("a:pqrstu b:pqrstu c:pqrstu", [0, 1, 1], [])
+  owners = handed_out("a:pqrstu b:pqrstu c:pqrstu", [0, 1, 1], [])
   expect owners.sorted().join("") == "001111"
 }
 
 test "a set keeps what it needs, and that counts towards its share" {
-  owners = shared_out("a:pqrstu b:pqrstu c:pqrstu", [0, 1, 1], [(0, 0), (1, 0), (2, 0)])
+  owners = handed_out("a:pqrstu b:pqrstu c:pqrstu", [0, 1, 1], [(0, 0), (1, 0), (2, 0)])
   expect owners.join("") == "000111"
 }
 
 test "so do the sources that only it has" {
-  expect shared_out("a:pqwxyz b:pqrs", [0, 1], []).join("") == "11000011"
+  expect handed_out("a:pqwxyz b:pqrs", [0, 1], []).join("") == "11000011"
 }

@@ -1,10 +1,10 @@
-// Shares out the sources that no set needs to fill its classes.
+// Hands out the sources that no set needs to fill its classes.
 import random { Rng }
 import ./catalog { Catalog }
 
 // Gives each source that has no owner to one of the sets whose classes have it. That's the one
 // that's furthest below its share of all the sets' sources, which goes by its number of classes.
-pub fn share_out(
+pub fn hand_out(
   edit owners: [Size?],
   sets: [Size?],
   set_count: Size,

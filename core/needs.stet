@@ -1,8 +1,8 @@
 // What each usable class needs of the sources that it shares with others, so that it can fill both
 // sides within one set.
 import random { Rng }
+import ./both_sides
 import ./catalog { Catalog, Positive }
-import ./split
 
 // The number of items that a class has from a source, seen from either end.
 pub data Stake { source: Size, size: Size }
@@ -16,7 +16,7 @@ pub data Need {
   fewest: Size = 0,          // The fewest of `shared` that could be enough.
 }
 
-pub type Demands {
+pub type Needs {
   pub readonly classes: List<Need>,
   pub readonly kinds: List<Size>,  // For each class, a number that those with equal needs share.
   pub readonly users: List<List<User>>,  // For each source, the classes whose `shared` has it.
@@ -25,13 +25,13 @@ pub type Demands {
 }
 
 // `rng` decides which of a class's equally good sources are tried first.
-pub fn Demands.new(
+pub fn Needs.new(
   catalog: Catalog,
   usable: [Size],
   examples: Positive,
   questions: Positive,
   edit rng: Rng,
-) -> Demands {
+) -> Needs {
   var user_counts = List.filled(catalog.sources.size, 0)
   for class in usable {
     for pile in catalog.classes[class].piles { user_counts[pile.source] += 1 }
@@ -52,7 +52,11 @@ pub fn Demands.new(
     var shared = stakes.filter(stake => user_counts[stake.source] > 1)
     shared.sort_by(stake => (-stake.size, ranks[stake.source]))
     fewest = List.filled_by(shared.size, count => count).partition_point(count => {
-      not split.can_fill(copy own + shared[..count].map(stake => stake.size), examples, questions)
+      not both_sides.can_fill(
+        copy own + shared[..count].map(stake => stake.size),
+        examples,
+        questions,
+      )
     })
 
     if fewest == 0 { shared.clear() }
@@ -64,12 +68,12 @@ pub fn Demands.new(
 
   var kind_by_need = Map<Need, Size>()
   kinds = classes.map(need => kind_by_need.get_or_insert(need, kind_by_need.size))
-  Demands { classes, kinds, users, examples, questions }
+  Needs { classes, kinds, users, examples, questions }
 }
 
-// The demands of one group alone, with its classes numbered by their positions. Its sources get new
+// The needs of one group alone, with its classes numbered by their positions. Its sources get new
 // numbers too, and the list has the old ones.
-pub fn Demands.of_group(self, group: [Size]) -> (Demands, List<Size>) {
+pub fn Needs.of_group(self, group: [Size]) -> (Needs, List<Size>) {
   var classes = group.map(class => @classes[class])
   var numbers = Map<Size, Size>(), users = List<List<User>>()
   for class, edit need in classes {
@@ -81,12 +85,12 @@ pub fn Demands.of_group(self, group: [Size]) -> (Demands, List<Size>) {
   }
 
   kinds = group.map(class => @kinds[class])
-  (Demands { classes, kinds, users, examples: @examples, questions: @questions }, numbers.keys())
+  (Needs { classes, kinds, users, examples: @examples, questions: @questions }, numbers.keys())
 }
 
 // The items that a class has beyond what both sides need, if it has just some of its shared
 // sources.
-pub fn Demands.spare(self, class: Size, has_source: fn(Size) -> Bool) -> Int {
+pub fn Needs.spare(self, class: Size, has_source: fn(Size) -> Bool) -> Int {
   need = @classes[class]
   shared = need.shared.sum(stake => if has_source(stake.source) { stake.size } else { 0 })
   need.own.sum() + shared - @examples - @questions
@@ -94,51 +98,51 @@ pub fn Demands.spare(self, class: Size, has_source: fn(Size) -> Bool) -> Int {
 
 // Whether a class with this many spare items can fill both sides, or none if that depends on how
 // its sources divide. Filling one side first wastes less than one source.
-pub fn Demands.is_surely_met(self, class: Size, spare: Int) -> Bool? {
+pub fn Needs.is_surely_met(self, class: Size, spare: Int) -> Bool? {
   if spare < 0 { false } else if spare >= @classes[class].largest - 1 { true } else { none }
 }
 
 // Whether a class can fill both sides, if it has just some of its shared sources.
-pub fn Demands.is_met(self, class: Size, has_source: fn(Size) -> Bool) -> Bool {
+pub fn Needs.is_met(self, class: Size, has_source: fn(Size) -> Bool) -> Bool {
   if @is_surely_met(class, @spare(class, has_source)) is some(answer) { return answer }
 
   need = @classes[class]
   shared = need.shared.filter(stake => has_source(stake.source)).map(stake => stake.size)
-  split.can_fill(need.own + shared, @examples, @questions)
+  both_sides.can_fill(need.own + shared, @examples, @questions)
 }
 
 // The functions below only count sources. A search would have to try every way of dealing them out
 // to find that 20 writers can't give three sets 7 each.
 
 // Whether held-out sets of these sizes certainly can't be taken from these groups.
-pub fn Demands.cannot_be_met(self, groups: [List<Size>], counts: [Size]) -> Bool {
+pub fn Needs.cannot_be_met(self, groups: [List<Size>], counts: [Size]) -> Bool {
   @need_too_many_sources(groups.flat_map(group => group), counts)
     or @need_too_many_groups(groups, counts)
 }
 
 // Whether held-out sets of these sizes certainly need more sources than there are.
-fn Demands.need_too_many_sources(self, usable: [Size], counts: [Size]) -> Bool {
+fn Needs.need_too_many_sources(self, usable: [Size], counts: [Size]) -> Bool {
   rising = usable.map(class => @classes[class].fewest).sorted()
   counts.sum(count => rising[count - 1]) > @users.count(users => not users.is_empty())
 }
 
 // Whether held-out sets of these sizes certainly need parts of more groups than can be had, since a
 // group only has the sources to be in so many sets.
-fn Demands.need_too_many_groups(self, groups: [List<Size>], counts: [Size]) -> Bool {
-  var reach = List<Int>(), parts = 0  // `reach` has the sizes of the largest groups, added up.
+fn Needs.need_too_many_groups(self, groups: [List<Size>], counts: [Size]) -> Bool {
+  var totals = List<Int>(), parts = 0  // `totals` has the sizes of the largest groups, added up.
   for group in groups.sorted_by(each => -each.size) {
-    reach.push((reach.last() else 0) + group.size)
+    totals.push((totals.last() else 0) + group.size)
     sources = Set.of(group.flat_map(class => @classes[class].shared.map(stake => stake.source)))
     fewest = group.map(class => @classes[class].fewest).min() else panic("a group has classes")
     parts += if fewest == 0 { group.size } else { sources.size / fewest }
   }
 
-  counts.sum(count => reach.partition_point(classes => classes < count) + 1) > parts
+  counts.sum(count => totals.partition_point(classes => classes < count) + 1) > parts
 }
 
 // Looks among `others` for classes that need more sources than are open to them and to `first`.
 // Each is in a different set, so no source can serve two of them. It may miss such a crowd.
-pub fn Demands.crowd(
+pub fn Needs.crowd(
   self,
   first: Size,
   others: [Size],
