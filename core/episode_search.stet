@@ -88,7 +88,7 @@ fn try_choices(
 
     if next == candidates.size { candidates = sampler.candidates(list, 2 * next) }
     admission = budget.lend(per_choice, (edit own) => {
-      draft.add(sampler.request(candidates[next], quota, needed * quota.total()), edit own)
+      draft.add(sampler.offer(candidates[next], quota, needed * quota.total()), edit own)
     })
 
     match admission {

@@ -32,15 +32,15 @@ pub fn possible_pairs(class: Class) -> i128 {
 data Card { item: Size, pile: Size, uses: Size = 0, jitter: u64 = 0, partners: Size = 0 }
 
 // A card's uses, its jitter, which settles a tie, and its position. The least is due first.
-type Turn = (Size, u64, Size)
+type Rank = (Size, u64, Size)
 
 // Only cards that have partners are queued. Each pile has its own queue, so that looking for a
 // partner never has to step over the many items that may share a card's source.
 type Pairing {
   cards: List<Card>,
   pile_sizes: List<Size>,
-  queues: List<SortedSet<Turn>>,
-  fronts: SortedSet<Turn>,   // The first of each queue.
+  queues: List<SortedSet<Rank>>,
+  fronts: SortedSet<Rank>,   // The first of each queue.
   dealt: Set<(Size, Size)>,  // Since all the pairs were last available.
 }
 
@@ -50,7 +50,7 @@ fn Pairing.new(class: Class) -> Pairing {
     for item in each.items { cards.push(Card { item, pile }) }
   }
 
-  queues = List.filled_by(class.piles.size, _ => SortedSet<Turn>.new())
+  queues = List.filled_by(class.piles.size, _ => SortedSet<Rank>.new())
   Pairing { cards, pile_sizes: class.sizes(), queues, fronts: SortedSet.new(), dealt: Set() }
 }
 
@@ -73,16 +73,16 @@ fn Pairing.next(edit self, edit rng: Rng) -> (Card, Card) {
 }
 
 fn Pairing.partner_for(self, first: Size) -> Size {
-  var best: Turn? = none
+  var best: Rank? = none
   for front in @fronts.iter() {
     if best is some(found) and found < front { break }
     pile = @cards[front.2].pile
     if pile == @cards[first].pile { continue }
 
-    for turn in @queues[pile].iter() {
-      if best is some(found) and found < turn { break }
-      if not @dealt.has(unordered(first, turn.2)) {
-        best = turn
+    for rank in @queues[pile].iter() {
+      if best is some(found) and found < rank { break }
+      if not @dealt.has(unordered(first, rank.2)) {
+        best = rank
         break
       }
     }

@@ -87,7 +87,7 @@ fn deal(edit sampler: Sampler, quotas: [(Size, Quota)], list: Size?) -> Episode 
   trial_size = quotas.sum(((_, quota)) => quota.total())
   var draft = Draft.new(), budget = Budget { dead_ends: 0 }
   for (class, quota) in quotas {
-    if draft.add(sampler.request(class, quota, trial_size), edit budget) is not :added {
+    if draft.add(sampler.offer(class, quota, trial_size), edit budget) is not :added {
       panic("a usable class has two sources, and only one can have given the question")
     }
   }

@@ -4,7 +4,7 @@ import random { Rng }
 import ./catalog { Catalog, Exclusion, Positive, are_exclusions_of, has_reason, is_listed }
 import ./collection { has_every_label, usable_classes }
 import ./confusable { Confusable }
-import ./draft { Draft, Request }
+import ./draft { Draft, Offer }
 import ./failures { TooFewClasses }
 import ./options { Options }
 import ./rotation { Rotation }
@@ -111,20 +111,20 @@ pub fn Sampler.candidates(self, list: Size?, count: Size) -> List<Size> {
 }
 
 // What a class can give to a trial with `trial_size` items in all.
-pub fn Sampler.request(self, class: Size, quota: Quota, trial_size: Size) -> Request {
-  @stocks[class].request(quota, trial_size)
+pub fn Sampler.offer(self, class: Size, quota: Quota, trial_size: Size) -> Offer {
+  @stocks[class].offer(quota, trial_size)
 }
 
 // Deals the items of a trial, which was built around `list` if there is one, and notes their use.
 pub fn Sampler.deal(edit self, draft: Draft, list: Size?) -> Episode {
   if list is some(id) {
-    @confusable.advance(id, draft.requests.map(request => request.class), edit @rng)
+    @confusable.advance(id, draft.offers.map(offer => offer.class), edit @rng)
   }
 
   var episode = Episode { classes: [] }
-  for at, request in draft.requests {
-    episode.classes.push(@stocks[request.class].deal(draft.shares[at], edit @rng))
-    @classes.advance(request.class, 1, edit @rng)
+  for at, offer in draft.offers {
+    episode.classes.push(@stocks[offer.class].deal(draft.handfuls[at], edit @rng))
+    @classes.advance(offer.class, 1, edit @rng)
   }
 
   episode

@@ -1,7 +1,7 @@
 // Remembers which of one class's items are due, and deals them.
 import random { Rng }
 import ./catalog { Class }
-import ./draft { Request, Share }
+import ./draft { Handful, Offer }
 import ./rotation { Deck, Member, Rotation }
 import ./sides { Demand, Quota, Side, Supply }
 import ./trial { Part }
@@ -56,7 +56,7 @@ pub fn Stock.count_uses(edit self, parts: [Part], edit rng: Rng) {
 }
 
 // Offers the piles that are due soonest, for a trial with `trial_size` items in all.
-pub fn Stock.request(self, quota: Quota, trial_size: Size) -> Request {
+pub fn Stock.offer(self, quota: Quota, trial_size: Size) -> Offer {
   // The other classes can only take shared sources, and no more of them than they have items. So
   // this many piles leave a free source for each item that's needed, and more would never help.
   contested = min(@shared_sources, trial_size - quota.total())
@@ -65,7 +65,7 @@ pub fn Stock.request(self, quota: Quota, trial_size: Size) -> Request {
     Supply { source: @piles[member.id].source, size: member.size, leaning: @leaning(member) }
   })
 
-  Request { class: @class, demand: Demand { quota, supplies }, piles: members }
+  Offer { class: @class, demand: Demand { quota, supplies }, piles: members }
 }
 
 // The side on which a pile has had less than its share. The jitter is random, and settles a tie.
@@ -77,24 +77,24 @@ fn Stock.leaning(self, member: Member) -> Side {
   if surplus < 0 or (surplus == 0 and member.jitter % 2 == 0) { :example } else { :question }
 }
 
-pub fn Stock.deal(edit self, shares: [Share], edit rng: Rng) -> Part {
+pub fn Stock.deal(edit self, handfuls: [Handful], edit rng: Rng) -> Part {
   var part = Part { label: @label, examples: [], questions: [] }
-  for share in shares {
-    edit pile = @piles[share.pile]
-    hand = pile.deck.deal(share.count, edit rng)
-    match share.side {
+  for handful in handfuls {
+    edit pile = @piles[handful.pile]
+    hand = pile.deck.deal(handful.count, edit rng)
+    match handful.side {
       :example => {
         part.examples.extend(hand)
-        pile.dealt.examples += share.count
+        pile.dealt.examples += handful.count
       }
       :question => {
         part.questions.extend(hand)
-        pile.dealt.questions += share.count
+        pile.dealt.questions += handful.count
       }
     }
 
     skipped = if @ahead.is_empty() { 0 } else { pile.deck.skip(edit @ahead) }
-    @rotation.advance(share.pile, share.count + skipped, edit rng)
+    @rotation.advance(handful.pile, handful.count + skipped, edit rng)
   }
 
   @dealt.examples += part.examples.size

@@ -17,8 +17,8 @@ fn stock_of(sizes: [Size], edit rng: Rng) -> Stock {
 
 fn Stock.deal_alone(edit self, quota: Quota, edit rng: Rng) -> Part {
   var draft = Draft.new(), budget = Budget { dead_ends: 0 }
-  expect draft.add(@request(quota, quota.total()), edit budget) == :added
-  @deal(draft.shares[0], edit rng)
+  expect draft.add(@offer(quota, quota.total()), edit budget) == :added
+  @deal(draft.handfuls[0], edit rng)
 }
 
 // Deals from a class with sources of these sizes, and returns how often each item was on each side.

@@ -23,12 +23,12 @@ fn some_options(edit rng: Rng) -> Options {
 }
 
 // The uses of each item so far.
-type Tally { items: List<Item>, uses: List<Int> }
+type ItemUses { items: List<Item>, uses: List<Int> }
 
-fn Tally.new(items: [Item]) -> Tally { Tally { items, uses: List.filled(items.size, 0) } }
+fn ItemUses.new(items: [Item]) -> ItemUses { ItemUses { items, uses: List.filled(items.size, 0) } }
 
 // Whether no item of its class has had fewer uses, apart from any that share `rival`'s source.
-fn Tally.is_due(self, chosen: Size, rival: Size? = none) -> Bool {
+fn ItemUses.is_due(self, chosen: Size, rival: Size? = none) -> Bool {
   for at, item in @items {
     if rival is some(other) and item.source == @items[other].source { continue }
     if item.label == @items[chosen].label and @uses[at] < @uses[chosen] { return false }
@@ -38,21 +38,21 @@ fn Tally.is_due(self, chosen: Size, rival: Size? = none) -> Bool {
 }
 
 // Two items of a class are a least used one, and the least used of those from other sources.
-fn Tally.are_due(self, a: Size, b: Size) -> Bool {
+fn ItemUses.are_due(self, a: Size, b: Size) -> Bool {
   (@is_due(a) and @is_due(b, rival: a)) or (@is_due(b) and @is_due(a, rival: b))
 }
 
 test "each triplet takes the least used items that keep its sources apart" (seed: Int) {
   var rng = random.new(seed)
   items = uneven_items(edit rng)
-  var tally = Tally.new(items)
+  var so_far = ItemUses.new(items)
   for triplet in draw_triplets(items, 150, some_options(edit rng)).trials {
-    expect tally.are_due(triplet.anchor, triplet.positive)
-    expect tally.is_due(triplet.negative, rival: triplet.anchor)
-    for at in [triplet.anchor, triplet.positive, triplet.negative] { tally.uses[at] += 1 }
+    expect so_far.are_due(triplet.anchor, triplet.positive)
+    expect so_far.is_due(triplet.negative, rival: triplet.anchor)
+    for at in [triplet.anchor, triplet.positive, triplet.negative] { so_far.uses[at] += 1 }
   }
 
-  expect not tally.uses.has(0)
+  expect not so_far.uses.has(0)
 }
 
 fn pairs_besides(dealt: [Pair], take pairs: List<Pair>) -> List<Pair> {
@@ -79,16 +79,16 @@ test "each pair takes the least used items that keep its sources apart" {
   var rng = random.new(1)
   for _ in 0..40 {
     items = uneven_items(edit rng)
-    var tally = Tally.new(items)
+    var so_far = ItemUses.new(items)
     matching = 20 * rng.below(4)
     for pair in pairs_as_dealt(items, matching, 60 - matching, some_options(edit rng)) {
       if pair.is_match {
-        expect tally.are_due(pair.question, pair.example)
+        expect so_far.are_due(pair.question, pair.example)
       } else {
-        expect tally.is_due(pair.question) and tally.is_due(pair.example, rival: pair.question)
+        expect so_far.is_due(pair.question) and so_far.is_due(pair.example, rival: pair.question)
       }
 
-      for at in [pair.question, pair.example] { tally.uses[at] += 1 }
+      for at in [pair.question, pair.example] { so_far.uses[at] += 1 }
     }
   }
 }
@@ -99,14 +99,14 @@ test "a differing pair takes the least used items, after matching ones that avoi
     items = uneven_items(edit rng)
     options = Options { ..some_options(edit rng), avoid_repeats: true }
     matching = rng.below(150)
-    var tally = Tally.new(items), dealt = List<Pair>()
+    var so_far = ItemUses.new(items), dealt = List<Pair>()
     for differing in 0..20 {
       for pair in pairs_besides(dealt, draw_pairs(items, matching, differing, options).trials) {
         if differing > 0 {
-          expect tally.is_due(pair.question) and tally.is_due(pair.example, rival: pair.question)
+          expect so_far.is_due(pair.question) and so_far.is_due(pair.example, rival: pair.question)
         }
 
-        for at in [pair.question, pair.example] { tally.uses[at] += 1 }
+        for at in [pair.question, pair.example] { so_far.uses[at] += 1 }
         dealt.push(pair)
       }
     }
@@ -174,7 +174,7 @@ test "a stray item isn't the example in every trial, when larger sources could g
 }
 
 // Whether the class could have filled both sides with items that have all had fewer uses than this.
-fn Tally.is_overused(self, chosen: Size, shape: Shape) -> Bool {
+fn ItemUses.is_overused(self, chosen: Size, shape: Shape) -> Bool {
   var fresher = List<Item>()
   for at, item in @items {
     if item.label == @items[chosen].label and @uses[at] < @uses[chosen] { fresher.push(item) }
@@ -192,12 +192,12 @@ fn lopsided_wren(shape: Shape, edit rng: Rng) -> Text {
 }
 
 fn expect_no_wren_overused(items: [Item], shape: Shape, seed: Int) {
-  var tally = Tally.new(items)
+  var so_far = ItemUses.new(items)
   for episode in draw(items, shape, 30, Options { seed }).trials {
     wrens = episode.classes.filter(part => part.label == "wren")
     drawn = wrens.flat_map(part => part.examples + part.questions)
-    expect not drawn.any(at => tally.is_overused(at, shape))
-    for at in drawn { tally.uses[at] += 1 }
+    expect not drawn.any(at => so_far.is_overused(at, shape))
+    for at in drawn { so_far.uses[at] += 1 }
   }
 }
 
