@@ -4,8 +4,8 @@ import random { Rng }
 import ./catalog { Catalog }
 import ./confusable { Confusable, Pace }
 import ./pairing
-import ./portions
 import ./rotation { Rotation }
+import ./shares
 
 // The lists' turns go round their classes, which get one for each list that they're in. Going round
 // each list by itself would let a class's odd turns add up. The rotation's ids are positions in
@@ -68,14 +68,19 @@ pub fn Turns.share_out(
   percent = @pace.percent
   var turns = List.filled(catalog.classes.size, Size(0)), claimants = List<Claimant>()
   var owed_to_lists = (count * percent).ceil_div(100)
-  for at, portion in portions.of(count, usable.map(class => @memberships[class]), percent) {
+  for at, share in shares.exact_shares(count, usable.map(class => @memberships[class]), percent) {
     class = usable[at]
     is_listed = @memberships[class] > 0
-    turns[class] = portion.least
-    if is_listed { owed_to_lists -= portion.least }
-    if portion.most > portion.least {
-      has_pair = portion.most <= pairing.possible_pairs(catalog.classes[class])
-      claimants.push(Claimant { class, is_listed, has_pair, lead: dealt[class] - portion.least })
+    turns[class] = share.rounded_down
+    if is_listed { owed_to_lists -= share.rounded_down }
+    if share.rounded_up > share.rounded_down {
+      has_pair = share.rounded_up <= pairing.possible_pairs(catalog.classes[class])
+      claimants.push(Claimant {
+        class,
+        is_listed,
+        has_pair,
+        lead: dealt[class] - share.rounded_down,
+      })
     }
   }
 

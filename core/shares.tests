@@ -1,5 +1,6 @@
 fn rounded(count: Size, memberships: [Size], percent: Percent) -> Text {
-  of(count, memberships, percent).map(portion => "{portion.least}-{portion.most}").join(" ")
+  shares = exact_shares(count, memberships, percent)
+  shares.map(share => "{share.rounded_down}-{share.rounded_up}").join(" ")
 }
 
 test rounded {
