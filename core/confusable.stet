@@ -3,7 +3,7 @@ import random { Rng }
 import ./catalog { Catalog }
 import ./collection { has_every_label, labels_in }
 import ./options { Percent }
-import ./rotation { Rotation }
+import ./rotation { Pace, Rotation }
 
 // How many of a list's classes `neediest_two` compares, so that a long list doesn't slow it down.
 const compared = 16
@@ -46,26 +46,12 @@ fn Roster.new(take classes: List<Size>, edit rng: Rng) -> Roster {
 pub type Confusable {
   rosters: List<Roster>,
   rotation: Rotation,
-  pub readonly pace: Pace,
+  pace: Pace,
 
   // For each class, the lists with two usable classes that had it at the start, and the turns that
   // it has had in all of them.
-  pub readonly memberships: List<Size>,
+  memberships: List<Size>,
   turns: List<Size>,
-}
-
-// Spreads a share of the trials evenly through a draw, and rounds it up.
-pub type Pace {
-  pub readonly percent: Percent,
-  owed: Int = 0,  // In hundredths of a trial.
-}
-
-// Whether the next trial is one of them.
-pub fn Pace.next(edit self) -> Bool {
-  @owed += @percent
-  if @owed <= 0 { return false }
-  @owed -= 100
-  true
 }
 
 pub fn Confusable.new(
@@ -92,8 +78,19 @@ pub fn Confusable.new(
     for class in roster.classes { memberships[class] += 1 }
   }
 
-  pace = Pace { percent: if memberships.sum() > 0 { percent } else { 0 } }
+  pace = Pace.new(if memberships.sum() > 0 { percent } else { 0 })
   Confusable { rosters, rotation, pace, memberships, turns: List.filled(catalog.classes.size, 0) }
+}
+
+// The share of trials that come from the lists. It's 0 if no list has two usable classes.
+pub fn Confusable.percent(self) -> Percent { @pace.percent }
+
+// The number of lists that give a class turns.
+pub fn Confusable.lists_with(self, class: Size) -> Size { @memberships[class] }
+
+// The classes that have any.
+pub fn Confusable.listed(self) -> List<Size> {
+  List.filled_by(@memberships.size, class => Size(class)).filter(class => @lists_with(class) > 0)
 }
 
 // Returns the list that the next trial should be built around, or none for an ordinary trial.

@@ -5,9 +5,9 @@ import ./draft { Draft }
 import ./pairing
 import ./rotation { Seesaw }
 import ./sampler { Sampler }
+import ./shares { Turns, rounded_shares }
 import ./sides { Quota }
 import ./trial { Episode }
-import ./turns { Turns }
 
 const one_example = Quota { examples: 1, questions: 0 }
 const one_question = Quota { examples: 0, questions: 1 }
@@ -19,9 +19,10 @@ pub fn matching_pairs(edit sampler: Sampler, count: Size, avoid_repeats: Bool) -
   claim result.size == count
   claim sampler.usable() == (old sampler).usable() and sampler.excluded == old sampler.excluded
 
-  var turns = Turns.new(sampler.confusable, edit sampler.rng), episodes = List<Episode>()
+  var episodes = List<Episode>()
   if avoid_repeats {
-    shares = turns.share_out(count, sampler.classes, sampler.catalog, edit sampler.rng)
+    shares =
+      rounded_shares(count, sampler.classes, sampler.confusable, sampler.catalog, edit sampler.rng)
     for class, share in shares {
       if share == 0 { continue }
       parts = pairing.deal(sampler.catalog.classes[class], share, edit sampler.rng)
@@ -29,6 +30,7 @@ pub fn matching_pairs(edit sampler: Sampler, count: Size, avoid_repeats: Bool) -
       for part in take parts { episodes.push(Episode { classes: [part] }) }
     }
   } else {
+    var turns = Turns.new(sampler.confusable, edit sampler.rng)
     for _ in 0..count {
       class = turns.next(sampler.classes, edit sampler.rng)
       episodes.push(deal(edit sampler, [(class, one_of_each)], none))

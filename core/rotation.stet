@@ -1,6 +1,7 @@
 // Hands out turns so that whatever has been used least goes next, with ties settled at random.
 import random { Rng }
 import sorted { SortedMap }
+import ./options { Percent }
 
 // How finely turns are ordered within one round.
 const ticks_per_round = 1 << 24
@@ -88,6 +89,22 @@ pub fn Rotation.retire(edit self, id: Size) {
   }
 
   if @queue.remove((@members[id].due(), id)) is none { panic("a retired member has no turns") }
+}
+
+// Spreads a share of the trials evenly through a draw, and rounds it up.
+pub type Pace {
+  pub readonly percent: Percent,
+  owed: Int = 0,  // In hundredths of a trial.
+}
+
+pub fn Pace.new(percent: Percent) -> Pace { Pace { percent } }
+
+// Whether the next trial is one of them.
+pub fn Pace.next(edit self) -> Bool {
+  @owed += @percent
+  if @owed <= 0 { return false }
+  @owed -= 100
+  true
 }
 
 // Decides which of two members goes first, so that each is first about as often as second, however
