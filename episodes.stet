@@ -17,9 +17,9 @@ import ./core/episode_search
 import ./core/failures
 import ./core/options
 import ./core/pairs_and_triplets { differing_pairs, matching_pairs, triplets }
-import ./core/placement { Request }
 import ./core/repeats
 import ./core/sampler { Sampler }
+import ./core/stages { Request }
 import ./core/subsets
 import ./core/trial
 import ./core/usage
@@ -294,7 +294,7 @@ pub fn hold_out(
   }
 
   request = Request { usable, lists, counts: counts.map(count => Size(count)), examples, questions }
-  placed = placement.place(request, index, options) else fail CannotHoldOut { counts }
+  placed = stages.place(request, index, options) else fail CannotHoldOut { counts }
   excluded =
     index.exclusions(examples, questions, Set.of(usable.filter(id => placed.sets[id] is none)))
   (all_sets, left_out) = subsets.assemble(placed, counts.size, items, options.confusable, index)

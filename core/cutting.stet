@@ -5,7 +5,6 @@
 // other orders are tried, but not all of them, so this may miss a way that exists.
 import random { Rng }
 import ./budget { Budget, OutOfDeadEnds }
-import ./catalog { Positive }
 import ./needs { Needs }
 import ./packing
 import ./placement { Placement }
@@ -17,7 +16,7 @@ const orders = 20
 // for, which falls when its sources turn out to be too few.
 data Group { classes: List<Size>, bundles: List<List<Size>>, reach: Size }
 
-type Line {
+pub type Line {
   groups: List<Group>,
   counts: List<Size>,
   needs: read Needs,
@@ -25,36 +24,14 @@ type Line {
   rng: Rng,
 }
 
-// Only the sources that a set needs have an owner yet.
-pub fn cut(
+pub fn Line.new(
   groups: [List<Size>],
   bundles: [List<Size>],
   counts: [Size],
   needs: Needs,
-  search_limit: Positive,
   take rng: Rng,
-) -> Placement? {
-  var line = Line {
-    groups: gather(groups, bundles, counts.size),
-    counts,
-    needs,
-    may_exclude: true,
-    rng,
-  }
-
-  first = try line.arrange(search_limit)
-  if first.size() == groups.sum(group => group.size) { return first }
-
-  // Other cuts may exclude no class.
-  line.may_exclude = false
-  for edit group in line.groups {
-    sets = Set.of(group.classes.map(class => first.sets[class]))
-    if sets.has(none) {
-      group.reach = sets.count(set => set is some(at) and at < counts.size) - 1
-    }
-  }
-
-  line.arrange(search_limit) else first
+) -> Line {
+  Line { groups: gather(groups, bundles, counts.size), counts, needs, may_exclude: true, rng }
 }
 
 // Gives each group its own bundles. One that has just one can't be cut.
@@ -72,9 +49,9 @@ fn gather(groups: [List<Size>], bundles: [List<Size>], sets: Size) -> List<Group
   })
 }
 
-// Tries one order after another, until one fills the sets.
-fn Line.arrange(edit self, search_limit: Positive) -> Placement? {
-  var budget = Budget { dead_ends: search_limit }
+// Tries one order after another, until one fills the sets. Returns none if the orders or the dead
+// ends run out first. Only the sources that a set needs have an owner yet.
+pub fn Line.cut(edit self, take budget: Budget) -> Placement? {
   for earlier in 0..orders {
     if not @has_enough() { break }
     @rng.shuffle(edit @groups)
@@ -89,6 +66,22 @@ fn Line.arrange(edit self, search_limit: Positive) -> Placement? {
   }
 
   none
+}
+
+// Cuts the line again, after an `earlier` cut that excluded some classes.
+pub fn Line.cut_without_excluding(edit self, earlier: Placement, budget: Budget) -> Placement? {
+  @may_exclude = false
+  for edit group in @groups {
+    sets = Set.of(group.classes.map(class => earlier.sets[class]))
+    if not sets.has(none) { continue }
+
+    // Its sources didn't stretch to all its classes when it served this many held-out sets, so it's
+    // only tried for fewer.
+    served = sets.count(set => set is some(at) and at < @counts.size)
+    group.reach = served - 1
+  }
+
+  @cut(budget)
 }
 
 // Whether the groups could give enough classes, whole or within their reach.
