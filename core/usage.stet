@@ -2,7 +2,8 @@
 // meant to do.
 import ./catalog { Catalog, Exclusion, Item, is_listed }
 import ./collection { labels_in, sources_in }
-import ./tally { times_asked, times_drawn, times_met, times_shown }
+import ./meetings { count_meetings, times_met }
+import ./tally { times_asked, times_drawn, times_shown }
 import ./trial { Episode }
 
 // How many times something was on each side.
@@ -160,7 +161,7 @@ pub fn record(
   item_spread = Spread.of(usable_totals(items, catalog, excluded))
   class_spread = Spread.of(classes.map(class => class.trials))
   source_spread = Spread.of(sources.map(source => source.uses.total()))
-  confusable_trials = tally.count_meetings(episodes, confusable)
+  confusable_trials = count_meetings(episodes, confusable)
   Usage { items, classes, sources, item_spread, class_spread, source_spread, confusable_trials }
 }
 
