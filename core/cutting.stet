@@ -5,6 +5,7 @@
 // other orders are tried, but not all of them, so this may miss a way that exists.
 import random { Rng }
 import ./budget { Budget, OutOfDeadEnds }
+import ./catalog { Positive }
 import ./needs { Needs }
 import ./packing
 import ./placement { Placement }
@@ -51,7 +52,8 @@ fn gather(groups: [List<Size>], bundles: [List<Size>], sets: Size) -> List<Group
 
 // Tries one order after another, until one fills the sets. Returns none if the orders or the dead
 // ends run out first. Only the sources that a set needs have an owner yet.
-pub fn Line.cut(edit self, take budget: Budget) -> Placement? {
+pub fn Line.cut(edit self, search_limit: Positive) -> Placement? {
+  var budget = Budget { dead_ends: search_limit }
   for earlier in 0..orders {
     if not @has_enough() { break }
     @rng.shuffle(edit @groups)
@@ -69,7 +71,11 @@ pub fn Line.cut(edit self, take budget: Budget) -> Placement? {
 }
 
 // Cuts the line again, after an `earlier` cut that excluded some classes.
-pub fn Line.cut_without_excluding(edit self, earlier: Placement, budget: Budget) -> Placement? {
+pub fn Line.cut_without_excluding(
+  edit self,
+  earlier: Placement,
+  search_limit: Positive,
+) -> Placement? {
   @may_exclude = false
   for edit group in @groups {
     sets = Set.of(group.classes.map(class => earlier.sets[class]))
@@ -81,7 +87,7 @@ pub fn Line.cut_without_excluding(edit self, earlier: Placement, budget: Budget)
     group.reach = served - 1
   }
 
-  @cut(budget)
+  @cut(search_limit)
 }
 
 // Whether the groups could give enough classes, whole or within their reach.

@@ -57,11 +57,8 @@ fn run(
 ) -> Placement? {
   Request { usable, lists, counts, examples, questions } = request
 
-  // Each stage takes its own copy of this.
-  full_budget = Budget { dead_ends: search_limit }
-
   // Stage 1.
-  if whole_groups(groups, counts, catalog, full_budget, edit rng) is some(whole) { return whole }
+  if whole_groups(groups, counts, catalog, search_limit, edit rng) is some(whole) { return whole }
 
   needs = Needs.new(catalog, usable, examples, questions, edit rng)
   if needs.cannot_be_met(groups, counts) { return none }
@@ -72,14 +69,14 @@ fn run(
     // The line gets a copy of the generator, so that a line that can't be cut has no effect on
     // what stage 4 finds. Advancing it here would change the sets that a seed gives.
     var line = Line.new(groups, bundles, counts, needs, copy rng)
-    if line.cut(full_budget) is some(cut) {
+    if line.cut(search_limit) is some(cut) {
       if cut.size() == usable.size { return cut }
-      return line.cut_without_excluding(cut, full_budget) else cut
+      return line.cut_without_excluding(cut, search_limit) else cut
     }
   }
 
   // Stage 4, whose two searches share one budget.
-  var budget = copy full_budget
+  var budget = Budget { dead_ends: search_limit }
   found = try placement.search(bundles, counts, needs, edit budget, edit rng)
   with_fewer_splits(found, groups, request, needs, edit budget, edit rng) else found
 }
@@ -90,10 +87,11 @@ fn whole_groups(
   groups: [List<Size>],
   counts: [Size],
   catalog: Catalog,
-  take budget: Budget,
+  search_limit: Positive,
   edit rng: Rng,
 ) -> Placement? {
   pieces = packing.pieces_of(groups.map(group => group.size))
+  var budget = Budget { dead_ends: search_limit }
   plan = try (packing.pack(pieces, counts, edit budget, edit rng) catch OutOfDeadEnds(_) { none })
 
   var sets_by_size = Map<Size, List<Size>>()
