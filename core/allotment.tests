@@ -1,4 +1,4 @@
-import random { Rng }
+import random
 import ./both_sides
 import ./catalog { Catalog, Item, Positive }
 import ../tests/helpers { items_from, items_of }

@@ -1,20 +1,9 @@
 import random
 import ./catalog { Catalog, Item }
+import ../tests/helpers { wrens }
 
 type PileSize = Int where 1 <= it <= 5
 type PileSizes = List<PileSize> where 2 <= it.size <= 6
-
-// One class, with sources of these sizes.
-fn wrens(sizes: [Int]) -> List<Item> {
-  var items = List<Item>()
-  for source, size in sizes {
-    for _ in 0..size {
-      items.push(Item { id: "{items.size}", label: "wren", source: "{source}" })
-    }
-  }
-
-  items
-}
 
 // The example and the question of each pair.
 fn pairs_of(items: [Item], count: Size, seed: Int) -> List<(Size, Size)> {

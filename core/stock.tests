@@ -1,18 +1,12 @@
 import random
 import ./budget { Budget }
-import ./catalog { Catalog, Item }
+import ./catalog { Catalog }
 import ./draft { Draft }
+import ../tests/helpers { wrens }
 
 // A class with sources of these sizes.
 fn stock_of(sizes: [Size], edit rng: Rng) -> Stock {
-  var items = List<Item>()
-  for source, size in sizes {
-    for _ in 0..size {
-      items.push(Item { id: "{items.size}", label: "wren", source: "{source}" })
-    }
-  }
-
-  Stock.new(0, Catalog.of(items).classes[0], edit rng)
+  Stock.new(0, Catalog.of(wrens(sizes.map(size => Int(size)))).classes[0], edit rng)
 }
 
 fn Stock.deal_alone(edit self, quota: Quota, edit rng: Rng) -> Part {

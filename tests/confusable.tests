@@ -1,7 +1,5 @@
 import ../episodes { Options, Shape, UnknownLabel, draw }
-import ./helpers { items_of, labels, trials_with, unrelated_items }
-
-fn one_each(classes: Int) -> Shape { Shape { classes, examples: 1, questions: 1 } }
+import ./helpers { items_of, labels, one_each, trials_with, unrelated_items }
 
 test "the share of trials that's asked for is built around a list" {
   (percent, expected) = each((0, 0), (1, 1), (25, 5), (50, 10), (100, 20))

@@ -2,9 +2,7 @@ import ../episodes {
   DuplicateId, Exclusion, Item, Options, SearchLimitReached, Shape, SourcesClash, TooFewClasses,
   draw, hold_out,
 }
-import ./helpers { items_of, labels, trials_with, unrelated_items }
-
-fn one_each(classes: Int) -> Shape { Shape { classes, examples: 1, questions: 1 } }
+import ./helpers { items_of, labels, one_each, trials_with, unrelated_items }
 
 test "a class that can't fill both sides is excluded with its reason" {
   items = items_of("wren:aabb few:abc lone:aaaa lopsided:aaab robin:cdef")

@@ -128,6 +128,12 @@ fn best_guess(yes: [Int], no: [Int]) -> F64 {
 
 expect best_guess([1, 3], [10, 30]) == 0.5 and best_guess([1, 0], [1, 1]) == 0.75
 
+// A guess from the class of a pair's question, or of its example, stays within README.md's limit.
+fn expect_match_not_given_away(counts: PairCounts) {
+  expect best_guess(counts.matching, counts.questions) <= 0.52
+  expect best_guess(counts.matching, counts.examples) <= 0.52
+}
+
 type Classes = Int where 2 <= it <= 10
 
 test "a class doesn't tell which side it's on, whatever the lists" (classes: Classes, seed: Int) {
@@ -158,8 +164,7 @@ test "a class doesn't tell whether its pair matches, whatever the lists" (
   apart = draw_pairs(items, matching, 0, options).trials
     + draw_pairs(items, 0, differing, Options { ..options, seed }).trials
   for counts in [PairCounts.of(together, items), PairCounts.of(apart, items)] {
-    expect best_guess(counts.matching, counts.questions) <= 0.52
-    expect best_guess(counts.matching, counts.examples) <= 0.52
+    expect_match_not_given_away(counts)
   }
 }
 
@@ -178,8 +183,7 @@ test "twenty lists over a few classes stay within the limit in the shortest draw
   }
 
   counts = PairCounts.of(draw_pairs(items, 50 * classes, 50 * classes, options).trials, items)
-  expect best_guess(counts.matching, counts.questions) <= 0.52
-  expect best_guess(counts.matching, counts.examples) <= 0.52
+  expect_match_not_given_away(counts)
 }
 
 test "so do twenty lists that repeat each other" {
@@ -192,8 +196,7 @@ test "so do twenty lists that repeat each other" {
   for seed in 0..3_000 {
     own = Options { ..options, seed, confusable: List.filled(20, list) }
     counts = PairCounts.of(draw_pairs(items, 150, differing, own).trials, items)
-    expect best_guess(counts.matching, counts.questions) <= 0.52
-    expect best_guess(counts.matching, counts.examples) <= 0.52
+    expect_match_not_given_away(counts)
   }
 }
 
@@ -325,6 +328,5 @@ test "a class doesn't tell whether its pair matches when repeats are avoided" (
   matching = 50 * classes + rng.below(1 + rng.below(500))
   differing = 50 * classes + rng.below(1 + rng.below(500))
   counts = PairCounts.of(draw_pairs(items, matching, differing, options).trials, items)
-  expect best_guess(counts.matching, counts.questions) <= 0.52
-  expect best_guess(counts.matching, counts.examples) <= 0.52
+  expect_match_not_given_away(counts)
 }

@@ -1,5 +1,5 @@
 import random { Rng }
-import ../episodes { Division, Episode, Item, Options, Subset }
+import ../episodes { Division, Episode, Item, Options, Shape, Subset }
 
 // Each class is a label, a colon, and a letter for each item's source, as in "wren:aab".
 pub fn items_of(classes: Str) -> List<Item> {
@@ -32,6 +32,32 @@ pub fn unrelated_items(sizes: [Int]) -> List<Item> {
   items
 }
 
+// One class, with sources of these sizes.
+pub fn wrens(sizes: [Int]) -> List<Item> {
+  var items = List<Item>()
+  for source, size in sizes {
+    for _ in 0..size {
+      items.push(Item { id: "{items.size}", label: "wren", source: "{source}" })
+    }
+  }
+
+  items
+}
+
+pub type Tag = Int where 0 <= it <= 4
+
+// An item for each label and source.
+pub fn tagged_items(tags: [(Tag, Tag)]) -> List<Item> {
+  List.filled_by(tags.size, at => Item {
+    id: "{at}",
+    label: "{tags[at].0}",
+    source: "{tags[at].1}",
+  })
+}
+
+// A shape with one example and one question for each class.
+pub fn one_each(classes: Int) -> Shape { Shape { classes, examples: 1, questions: 1 } }
+
 pub fn labels(episode: Episode) -> List<Text> { episode.classes.map(part => part.label).sorted() }
 
 pub fn trials_with(label: Str, trials: [Episode]) -> Int {
@@ -40,6 +66,14 @@ pub fn trials_with(label: Str, trials: [Episode]) -> Int {
 
 // The held-out sets, and then the rest.
 pub fn sets_of(division: Division) -> List<Subset> { division.held_out + [division.rest] }
+
+pub fn class_counts(division: Division) -> List<Size> {
+  sets_of(division).map(set => set.labels.size)
+}
+
+pub fn item_counts(division: Division) -> List<Size> {
+  sets_of(division).map(set => set.items.size)
+}
 
 pub fn sources_of(set: Subset) -> List<Text> { Set.of(set.items.map(item => item.source)).keys() }
 

@@ -1,13 +1,11 @@
 import random
 import ../episodes {
-  CannotHoldOut, Division, DuplicateId, Exclusion, Item, LeftOut, Options, Positive, SetName, Shape,
+  CannotHoldOut, Division, DuplicateId, Exclusion, LeftOut, Options, Positive, SetName, Shape,
   Subset, TooFewClasses, UnknownLabel, draw, hold_out,
 }
-import ./helpers { items_from, items_of, sets_of, sources_of, unrelated_items }
-
-fn class_counts(division: Division) -> List<Size> { sets_of(division).map(set => set.labels.size) }
-
-fn item_counts(division: Division) -> List<Size> { sets_of(division).map(set => set.items.size) }
+import ./helpers {
+  class_counts, item_counts, items_from, items_of, sets_of, sites, sources_of, unrelated_items,
+}
 
 fn source_counts(division: Division) -> List<Size> {
   sets_of(division).map(set => sources_of(set).size)
@@ -59,12 +57,7 @@ test "writers are shared in proportion to the letters, once both sides are fille
 }
 
 test "whole sites are held out if they can make up the numbers" (seed: Int) {
-  var classes = List<List<Int>>()
-  for site, size in [2, 3, 4, 6] {
-    classes.grow_by(size, List.filled_by(6, at => site * 6 + at))
-  }
-
-  division = hold_out(items_from(classes), 1, 1, [6, 5], Options { seed })
+  division = hold_out(sites([2, 3, 4, 6], 6), 1, 1, [6, 5], Options { seed })
   expect sets_of(division).map(set => set.labels.join(" "))
     == ["9 10 11 12 13 14", "0 1 2 3 4", "5 6 7 8"]
   expect division.left_out.is_empty()

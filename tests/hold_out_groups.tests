@@ -1,11 +1,9 @@
 // Tests which groups `hold_out` splits, when whole ones can't make up the numbers.
 import random { Rng }
 import ../episodes { Division, Options, Positive, SearchLimitReached, hold_out }
-import ./helpers { sets_of, sites, unrelated_items }
+import ./helpers { class_counts, item_counts, sets_of, sites, unrelated_items }
 
-fn class_counts(division: Division) -> List<Size> { sets_of(division).map(set => set.labels.size) }
-
-fn items_kept(division: Division) -> Size { sets_of(division).sum(set => set.items.size) }
+fn items_kept(division: Division) -> Size { item_counts(division).sum() }
 
 // The site of each class.
 fn site_by_class(sizes: [Int]) -> List<Size> {
@@ -182,7 +180,7 @@ fn classes_by_set(division: Division) -> List<List<Int>> {
 test "a seed gives the sets that it always has, from cutting a line of sites" {
   division = hold_out(sites([4; 4], 6), 1, 1, [5, 6], Options { seed: 7 })
   expect classes_by_set(division) == [[2, 12, 13, 14, 15], [0, 1, 3, 8, 9, 10], [4, 5, 6, 7, 11]]
-  expect sets_of(division).map(set => set.items.size) == [26, 24, 26]
+  expect item_counts(division) == [26, 24, 26]
   expect division.excluded.is_empty() and division.left_out.size == 20
 }
 
@@ -198,5 +196,5 @@ test "a seed gives the sets that it always has, when lists make one set split tw
   expect classes_by_set(division)[0]
     == [9, 10, 11, 24, 25, 26, 27, 28, 29, 30, 31, 32, 33, 34, 35, 44, 45, 46, 47]
   expect class_counts(division) == [19, 29] and division.left_out.size == 62
-  expect sets_of(division).map(set => set.items.size) == [86, 140]
+  expect item_counts(division) == [86, 140]
 }

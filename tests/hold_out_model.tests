@@ -1,10 +1,10 @@
 // Compares `hold_out` with the ticket's own words, on collections small enough to try everything.
-import random { Rng }
+import random
 import ../episodes {
   CannotHoldOut, Division, Exclusion, Item, LeftOut, Options, Positive, SearchLimitReached,
   TooFewClasses, hold_out,
 }
-import ./helpers { items_from, sets_of, sources_of }
+import ./helpers { Tag, items_from, sets_of, sources_of, tagged_items }
 import ./recount { unfillable }
 
 data Case {
@@ -204,7 +204,6 @@ test "any crowded collection follows the model" (seed: Int) {
 }
 
 type Few = Int where 1 <= it <= 2
-type Tag = Int where 0 <= it <= 4
 type Tags = List<(Tag, Tag)> where it.size <= 30
 type Counts = List<Few> where it.size <= 2
 
@@ -215,12 +214,7 @@ test "any small collection follows the model" (
   counts: Counts,
   seed: Int,
 ) {
-  items = List.filled_by(tags.size, at => Item {
-    id: "{at}",
-    label: "{tags[at].0}",
-    source: "{tags[at].1}",
-  })
-
+  items = tagged_items(tags)
   options = Options { seed }
   case = Case { items, examples, questions, counts: counts.map(count => Positive(count)), options }
   expect case.compare_with_model() != "gave up"

@@ -2,20 +2,9 @@
 // search that tried everything would pass many times over.
 import random
 import ../episodes { CannotHoldOut, Item, Options, Positive, SearchLimitReached, hold_out }
-import ./helpers { items_from, items_of, sets_of }
+import ./helpers { class_counts, items_from, items_of }
 
 fn within(search_limit: Positive, seed: Int) -> Options { Options { seed, search_limit } }
-
-// The number of classes in each set.
-fn class_counts(
-  items: [Item],
-  examples: Positive,
-  questions: Positive,
-  counts: [Positive],
-  options: Options,
-) -> List<Size> {
-  sets_of(hold_out(items, examples, questions, counts, options)).map(set => set.labels.size)
-}
 
 fn run_of(first: Int, count: Size) -> List<Int> { List.filled_by(count, at => first + at) }
 
@@ -24,7 +13,8 @@ test "each of 2,000 classes shares sources with its neighbors" {
     List.filled_by(100, at => (class + at / 5) % 2_000)
   }))
 
-  expect class_counts(items, 5, 5, [200, 200], within(10, each(0..3))) == [200, 200, 1_600]
+  expect class_counts(hold_out(items, 5, 5, [200, 200], within(10, each(0..3))))
+    == [200, 200, 1_600]
 }
 
 test "classes that are alike are only tried once" {
@@ -32,7 +22,7 @@ test "classes that are alike are only tried once" {
   items = items_from(List.filled_by(1_000, class => [0, class + 1]))
   options = within(10, each(0..3))
   expect hold_out(items, 1, 1, [5, 5], options) fails CannotHoldOut { .. }
-  expect class_counts(items, 1, 1, [5], options) == [5, 0]
+  expect class_counts(hold_out(items, 1, 1, [5], options)) == [5, 0]
 }
 
 test "sets that are alike are only tried once" {
@@ -54,7 +44,7 @@ fn letters(gaps: Size) -> List<Item> {
 test "counting the writers shows that there are too few for another set" {
   items = letters(each(0, 1, 2))
   options = within(500, each(0..3))
-  expect class_counts(items, 2, 5, [50, 50], options) == [50, 50, 0]
+  expect class_counts(hold_out(items, 2, 5, [50, 50], options)) == [50, 50, 0]
   expect hold_out(items, 2, 5, [50, 50, 50], options) fails CannotHoldOut { .. }
 }
 
@@ -63,12 +53,13 @@ test "one set doesn't take all the sources when its classes could share a few" {
   items =
     items_from(run_of(0, 20).flat_map(first => List.filled_by(first, second => [first, second])))
   options = within(500, each(0..5))
-  expect class_counts(items, 1, 1, [20], options)[1] >= 40
-  expect class_counts(items, 1, 1, [90, 10], options)[..2] == [90, 10]
+  expect class_counts(hold_out(items, 1, 1, [20], options))[1] >= 40
+  expect class_counts(hold_out(items, 1, 1, [90, 10], options))[..2] == [90, 10]
 }
 
 test "letters with a few gaps all find a set" {
-  expect class_counts(letters(2), 1, 5, [50, 50], within(1_000, each(0..5))) == [50, 50, 300]
+  expect class_counts(hold_out(letters(2), 1, 5, [50, 50], within(1_000, each(0..5))))
+    == [50, 50, 300]
 }
 
 test "a class that shares few of its sources may still be held out" {
@@ -84,15 +75,15 @@ test "a class that shares few of its sources may still be held out" {
 
 test "sets cluster when their classes need half of their sources" {
   items = items_from(List.filled_by(400, class => List.filled_by(20, at => (class + at) % 400)))
-  expect class_counts(items, 5, 5, [80, 80], within(5_000, each(0..3)))[2] >= 200
+  expect class_counts(hold_out(items, 5, 5, [80, 80], within(5_000, each(0..3))))[2] >= 200
 }
 
 test "letters with many gaps are settled, though the sets need nearly every writer" {
   var rng = random.new(1)
   items = items_from(List.filled_by(100, _ => run_of(0, 20).filter(_ => rng.chance(0.9))))
   options = within(50_000, each(0..3))
-  expect class_counts(items, 4, 5, [20], options)[1] >= 60
-  expect class_counts(items, 1, 5, [20, 20], options)[2] >= 50
+  expect class_counts(hold_out(items, 4, 5, [20], options))[1] >= 60
+  expect class_counts(hold_out(items, 1, 5, [20, 20], options))[2] >= 50
 }
 
 test "counting the sites shows that they can't be shared" {
@@ -101,7 +92,7 @@ test "counting the sites shows that they can't be shared" {
   options = within(500, each(0..3))
   expect hold_out(items, 1, 1, [55, 45], options) fails CannotHoldOut { .. }
   expect hold_out(items, 1, 1, [33, 33, 33], options) fails CannotHoldOut { .. }
-  expect class_counts(items, 1, 1, [55, 35], options) == [55, 35, 0]
+  expect class_counts(hold_out(items, 1, 1, [55, 35], options)) == [55, 35, 0]
 }
 
 test "a search that can't be settled in time says so" {

@@ -3,7 +3,7 @@ import random { Rng }
 import ../episodes {
   Episode, Item, Options, SearchLimitReached, Shape, SourcesClash, TooFewClasses, draw,
 }
-import ./helpers { trials_with }
+import ./helpers { Tag, tagged_items, trials_with }
 import ./recount { Lineup, expect_usage, unfillable }
 
 const source_count = 7
@@ -145,7 +145,6 @@ test "a search that's cut short never excludes or refuses what's possible" {
 }
 
 type Few = Int where 1 <= it <= 3
-type Tag = Int where 0 <= it <= 4
 type Tags = List<(Tag, Tag)> where it.size <= 40
 
 test "any small collection follows the model" (
@@ -155,10 +154,7 @@ test "any small collection follows the model" (
   questions: Few,
   seed: Int,
 ) {
-  items = List.filled_by(tags.size, at => {
-    Item { id: "{at}", label: "{tags[at].0}", source: "{tags[at].1}" }
-  })
-
+  items = tagged_items(tags)
   _ = compare_with_model(items, Shape { classes, examples, questions }, Options { seed })
 }
 
