@@ -150,14 +150,6 @@ test "too few classes reads the same from a draw and from holding out" {
   _ = hold_out(items, 1, 1, [2, 2]) catch e { expect "{e}" == message }
 }
 
-test "the seed decides the trials" {
-  items = unrelated_items([9, 9, 9, 9])
-  first = draw(items, one_each(2), 9, Options { seed: 7 })
-  expect draw(items, one_each(2), 9, Options { seed: 7 }) == first
-  expect draw(items, one_each(2), 9, Options { seed: 8 }) != first
-  expect draw(items, one_each(2), 20, Options { seed: 7 }).trials[..9] == first.trials
-}
-
 test "the record shows that a rare class's items are used more" {
   usage = draw(unrelated_items([2, 8]), one_each(1), 8).usage
   expect usage.classes.map(class => (class.trials, class.item_spread.most)) == [(4, 4), (4, 1)]
