@@ -70,17 +70,8 @@ test "a class is added exactly when some sharing out of the sources allows it" {
   expect outcomes.size == 2 and outcomes.all((_, count) => count >= 100)
 }
 
-test "a set keeps only the sources that it needs" {
-  var allotment = allotment_of(Catalog.of(items_of("a:pq b:pqrs c:rs")), 1, 1)
-  var budget = Budget { dead_ends: 0 }
-  for class in 0..3 { expect allotment.add(class, 0, edit budget) }
-  allotment.remove(0)
-  allotment.release_spare([0, 1, 2, 3])
-  expect allotment.owners == [none, none, 0, 0]
-}
-
 // There are more classes than `attention`, and the sets need nearly all the sources between them.
-test "the same holds for hundreds of classes on a few sources" {
+test "among hundreds of classes on a few sources, one is added exactly when the sources allow it" {
   (set_count, source_count, needed) = each((2, 12, 4), (2, 12, 5), (3, 9, 2), (3, 9, 3))
   var rng = random.new(each(0..4))
   sources = List.filled_by(source_count, source => source)
@@ -105,4 +96,13 @@ test "the same holds for hundreds of classes on a few sources" {
   }
 
   expect 50 < allotment.size() < 300
+}
+
+test "a set keeps only the sources that it needs" {
+  var allotment = allotment_of(Catalog.of(items_of("a:pq b:pqrs c:rs")), 1, 1)
+  var budget = Budget { dead_ends: 0 }
+  for class in 0..3 { expect allotment.add(class, 0, edit budget) }
+  allotment.remove(0)
+  allotment.release_spare([0, 1, 2, 3])
+  expect allotment.owners == [none, none, 0, 0]
 }

@@ -15,7 +15,7 @@ test "a side that needs nothing is already full" {
 type Small = Int where 0 <= it <= 7
 type Sizes = List<Small> where it.size <= 8
 
-test "it agrees with trying every division" (sizes: Sizes) {
+test "can_fill agrees with trying every division" (sizes: Sizes) {
   var sums: List<Int> = [0]
   for size in sizes { sums += sums.map(sum => sum + size) }
   total = sizes.sum(size => Int(size))

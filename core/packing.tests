@@ -29,13 +29,13 @@ type Total = Int where 0 <= it <= 12
 type Sizes = List<Piece> where it.size <= 8
 type Totals = List<Total> where it.size <= 4
 
-test "it agrees with trying every way" (sizes: Sizes, totals: Totals, seed: Int) {
+test "packing agrees with trying every way" (sizes: Sizes, totals: Totals, seed: Int) {
   own = sizes.map(size => Size(size))
   wanted = totals.map(total => Size(total))
   expect packs(own, wanted, 10_000, seed) == by_trying_everything(own, wanted)
 }
 
-test "it agrees with trying every way when few pieces are left over" {
+test "packing agrees with trying every way when few pieces are left over" {
   var rng = random.new(1), outcomes = Map<Bool, Int>()
   for seed in 0..1_000 {
     sizes = List.filled_by(8, _ => Size(rng.between(2, 9)))

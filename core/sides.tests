@@ -41,7 +41,7 @@ test "unrelated classes don't multiply the dead ends" {
   expect verdict(unrelated + [opposed(0, 1), opposed(1, 2), opposed(2, 0)], 9) is :impossible
 }
 
-test "it agrees with trying every side for every source" {
+test "dividing agrees with trying every side for every source" {
   var rng = random.new(1), divided = 0
   sources = List.filled_by(8, source => Size(source))
   for _ in 0..2_000 {

@@ -28,6 +28,6 @@ test "a set keeps what it needs, and that counts towards its share" {
   expect owners.join("") == "000111"
 }
 
-test "so do the sources that only it has" {
+test "the sources that only one set has count towards its share" {
   expect handed_out("a:pqwxyz b:pqrs", [0, 1], []).join("") == "11000011"
 }

@@ -82,7 +82,7 @@ test "a class reaches past any number of sources that other classes hold" {
   expect draw(items_of("{forcing} last:012345678m"), shape, 50).excluded.is_empty()
 }
 
-test "it says so when no choice of classes can share a trial" {
+test "a draw says so when no choice of classes can share a trial" {
   expect draw(items_of("x:ab y:bc z:ca"), one_each(3), 1) fails SourcesClash { needed: 3 }
 }
 

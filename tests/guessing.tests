@@ -169,7 +169,7 @@ test "a class doesn't tell whether its pair matches, whatever the lists" (
 }
 
 // A short draw over few classes is the hardest, since it stops partway through the lists' turns.
-test "twenty lists over a few classes stay within the limit in the shortest draw" {
+test "twenty lists over a few classes keep a guess within 52% in the shortest draw" {
   classes = each(2..=5)
   var rng = random.new(each(0..50))
   items = four_of_each(classes)
@@ -186,7 +186,7 @@ test "twenty lists over a few classes stay within the limit in the shortest draw
   expect_match_not_given_away(counts)
 }
 
-test "so do twenty lists that repeat each other" {
+test "twenty lists that repeat each other keep a guess within 52%" {
   set_time_limit(120s)
   (sizes, list, differing, options): (List<Int>, List<Text>, Size, Options) = each(
     ([15, 2, 2], ["2", "0", "1"], 153, Options { confusable_percent: 92 }),
@@ -238,7 +238,7 @@ test "each kind of pair stays near the classes' shares, however alike the lists 
   }
 }
 
-test "and with twenty different lists that each have nearly all the classes" {
+test "pairs stay near the classes' shares with twenty lists that each have nearly all the classes" {
   set_time_limit(120s)
   items = unrelated_items([2; 6])
   labels = List.filled_by(6, label => "{label}")

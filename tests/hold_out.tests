@@ -153,7 +153,7 @@ test "huge numbers are refused" {
   expect hold_out(items, most, most, [], Options { search_limit: most }).excluded.size == 2
 }
 
-test "what's new reads as a sentence" {
+test "sources_taken and CannotHoldOut each read as a sentence" {
   items = items_of("a:xy b:xy")
   expect "{hold_out(items, 1, 1, [1]).excluded[0]}"[1..]
     == " (2 items, 2 sources): the sources that it needs went to other classes' sets"

@@ -63,7 +63,7 @@ test "lists may make one set split two sites" (seed: Int) {
   expect division.held_out[0].confusable.map(list => list.size).sorted() == [0, 0, 3, 4]
 }
 
-test "but that doesn't split all the others" {
+test "lists that make one set split two sites don't make it split all the others" {
   // Only a list of three and one of four make up the last seven classes.
   sizes = [12; 40]
   items = sites(sizes)
@@ -99,7 +99,7 @@ test "with sources to spare, no more sites are split than there are held-out set
   expect_few_splits(sizes, any_counts(sizes.sum(), edit rng), Options { seed })
 }
 
-test "and no limit is too low for that" {
+test "with sources to spare, even the lowest limit splits no more sites than there are sets" {
   var rng = random.new(1)
   for seed in 0..100 {
     // Equal folds of a few sites each are the hardest to make up from whole ones.
@@ -110,14 +110,18 @@ test "and no limit is too low for that" {
   }
 }
 
-test "no more are split with lists that aren't in the way" (seed: Int) {
+test "with lists that aren't in the way, no more sites are split than there are held-out sets" (
+  seed: Int,
+) {
   // Only the last site can give an odd number of classes.
   options = Options { seed, confusable: lists_of(List.filled(145, 2)) }
   counts: List<Positive> = each([25], [295], [21, 41, 60], [101, 99, 100])
   expect_few_splits([10; 30], counts, options)
 }
 
-test "nor if a site only has the sources for some of the sets" (seed: Int) {
+test "if a site only has the sources for some sets, no more sites are split than there are sets" (
+  seed: Int,
+) {
   // Each has the sources for two held-out sets and the rest.
   expect_few_splits([10; 12], List.filled(9, 3), Options { seed }, sources: 6)
 }
@@ -152,7 +156,7 @@ test "ten folds over 28 sites don't give up" {
   expect split_sites(division, fold_sites).size <= 9 and items_kept(division) >= 11_020
 }
 
-test "nor do folds of the sizes around that" {
+test "folds of 92 to 98 classes over 28 sites don't give up, and split at most nine" {
   set_time_limit(120s)
   expect_few_splits(fold_sites, List.filled(9, each(92..=98)), Options {})
 }

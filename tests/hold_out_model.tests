@@ -1,4 +1,4 @@
-// Compares `hold_out` with the ticket's own words, on collections small enough to try everything.
+// Compares `hold_out` with a slow model, on collections small enough to try everything.
 import random
 import ../episodes {
   CannotHoldOut, Division, Exclusion, Item, LeftOut, Options, Positive, SearchLimitReached,
@@ -180,7 +180,7 @@ fn crowded_case(seed: Int, search_limit: Positive) -> Case {
   Case { items, examples, questions, counts, options: Options { seed, confusable, search_limit } }
 }
 
-test "it holds out, excludes and refuses exactly when trying everything says that it should" {
+test "hold_out succeeds, excludes and refuses exactly when trying everything says that it should" {
   var outcomes = Map<Text, Int>()
   for seed in 0..600 {
     outcomes.increment(crowded_case(seed, 100_000).compare_with_model())
@@ -199,7 +199,7 @@ test "a search that's cut short never guesses" {
   expect outcomes.size == 6 and outcomes["gave up"] >= 5
 }
 
-test "any crowded collection follows the model" (seed: Int) {
+test "holding out from any crowded collection follows the model" (seed: Int) {
   expect crowded_case(seed, 100_000).compare_with_model() != "gave up"
 }
 
@@ -207,7 +207,7 @@ type Few = Int where 1 <= it <= 2
 type Tags = List<(Tag, Tag)> where it.size <= 30
 type Counts = List<Few> where it.size <= 2
 
-test "any small collection follows the model" (
+test "holding out from any small collection follows the model" (
   tags: Tags,
   examples: Few,
   questions: Few,

@@ -93,7 +93,7 @@ fn compare_with_model(items: [Item], shape: Shape, options: Options) -> Text {
   if possible.size < fillable.size { "some fit no trial" } else { "drawn" }
 }
 
-test "it draws, excludes and refuses exactly when trying every division says that it should" {
+test "a draw succeeds, excludes and refuses exactly when trying every division says it should" {
   var rng = random.new(1), outcomes = Map<Text, Int>()
   for seed in 0..1_000 {
     shape = Shape {
@@ -147,7 +147,7 @@ test "a search that's cut short never excludes or refuses what's possible" {
 type Few = Int where 1 <= it <= 3
 type Tags = List<(Tag, Tag)> where it.size <= 40
 
-test "any small collection follows the model" (
+test "a draw from any small collection follows the model" (
   tags: Tags,
   classes: Few,
   examples: Few,

@@ -111,12 +111,12 @@ test "lists that ask for equal shares cause no repeat" {
   }
 }
 
-test "nor does a long list that has half of the classes and half of the turns" {
+test "a long list that has half of the classes and half of the turns causes no repeat" {
   options = Options { ..avoiding(each(0..5)), confusable: [List.filled_by(20, class => "{class}")] }
   expect times_drawn(draw_pairs(unrelated_items([10; 40]), 1_800, 0, options).trials).size == 1_800
 }
 
-test "nor do lists that overlap, if each class has the pairs for its share" {
+test "lists that overlap cause no repeat, if each class has the pairs for its share" {
   (size, matching, confusable): (Int, Size, List<List<Text>>) =
     each((6, 105, [["0", "1", "2", "3"], ["0", "1", "2"]]), (3, 15, [["0", "1", "2"], ["0", "1"]]))
   items = unrelated_items([size; 8])

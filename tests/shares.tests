@@ -28,7 +28,10 @@ pub fn shares_of(count: Size, classes: Size, options: Options) -> List<F64> {
 
 type Classes = Int where 2 <= it <= 10
 
-test "a long draw gives the classes those shares" (classes: Classes, seed: Int) {
+test "a long draw gives each class the share that the model works out" (
+  classes: Classes,
+  seed: Int,
+) {
   var rng = random.new(seed)
   items = unrelated_items(List.filled(classes, 2))
   options = any_options(classes, edit rng)
