@@ -10,7 +10,7 @@ import ./needs { Needs }
 import ./packing
 import ./placement { Placement }
 
-// How many orders are tried. README.md gives this number.
+// How many orders are tried. REFERENCE.md gives this number.
 const orders = 20
 
 // `bundles` are of positions in `classes`. `reach` is the most held-out sets that it may be cut
