@@ -184,6 +184,7 @@ pub fn draw_pairs(
     panic("a pair was repeated too soon")
   }
 
+  // The record counts the episodes, and they say the same as the trials.
   prove trials.map(pair => pair.episode(items)) == episodes
 
   record = usage.record(episodes, sampler.catalog, sampler.excluded, options.confusable)
@@ -226,6 +227,8 @@ pub fn draw_triplets(items: [Item], count: Size, options: Options = Options {}) 
   trials = episodes.map(
     episode => trial.Triplet.of(episode, items) else panic("a triplet broke the rules")
   )
+
+  // The record counts the episodes, and they say the same as the trials.
   prove trials.map(triplet => triplet.episode(items)) == episodes
 
   record = usage.record(episodes, sampler.catalog, sampler.excluded, options.confusable)
